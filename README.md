@@ -1,0 +1,3 @@
+# Where Negotiations End Up
+
+An HTTP service for one law firm, which totals the moves made on contract clauses across drafts.

@@ -1,0 +1,31 @@
+// The routes for the firm's playbook.
+import error
+import json { Json }
+import server/http { Request, Response }
+import server/verbs { Verbs }
+import ./playbook { Clause, ClauseId, Ranking, Title }
+import ./roles { Partner }
+import ./state { database }
+
+pub fn add_routes(edit router: http.Router<Text>) { router.write("PUT /clauses/:clause", save) }
+
+data ClauseView is Json { id: Text, title: Text, positions: Ranking }
+
+fn view(id: Str, clause: Clause) -> ClauseView {
+  ClauseView { id, title: clause.title, positions: clause.positions }
+}
+
+data ClauseForm is Json { title: Title, positions: Ranking }
+
+fn save(partner: Partner, request: Request, clause: ClauseId, form: ClauseForm) -> Response {
+  revised = Clause { title: form.title, positions: form.positions }
+  database.write(request, partner.caller, (state, _) => {
+    earlier = state.clauses.get(clause)
+    if earlier is some(current) and not revised.keeps_positions_of(current) {
+      fail error.conflict("A revision has to keep every position.", code: "position_dropped")
+    }
+
+    state.clauses.put(clause, revised)
+    http.json_of(if earlier is none { 201 } else { 200 }, view(clause, revised))
+  })
+}

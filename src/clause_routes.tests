@@ -1,0 +1,26 @@
+import server/scenarios { anonymous, kill, start }
+import ./firm { log_in, put_clause, with_server }
+
+with scenarios
+
+test "a clause can be revised, but keeps its positions, even after a crash" {
+  with_server(() => {
+    root = log_in("root")
+    expect put_clause(anonymous(), "cap", ["1x", "none"]).status() == 401
+    expect put_clause(root, "cap", ["1x", "none"]).status() == 201
+
+    kill()
+    start([])
+    expect put_clause(root, "cap", ["1x", "2x"]).text_at("error") == "position_dropped"
+    revised = put_clause(root, "cap", ["1x", "2x", "none"])
+    expect revised.status() == 200 and revised.text_at("positions.1.id") == "2x"
+  })
+}
+
+test "a list that's empty or repeats a position is refused" {
+  with_server(() => {
+    root = log_in("root")
+    expect put_clause(root, "cap", []).status() == 400
+    expect put_clause(root, "cap", ["1x", "1x"]).text_at("field") == "positions"
+  })
+}

@@ -1,0 +1,42 @@
+// The firm's playbook: for each clause, its positions from most preferred to least.
+
+fn is_slug(text: Str) -> Bool {
+  1 <= text.size <= 40 and text.bytes.all(byte => byte is 'a'..='z' | '0'..='9' | '-')
+}
+
+// A name that has only one spelling, so that totals aren't split by case or spacing.
+pub type Slug = Text where is_slug(it), "must be 1 to 40 lower-case letters, digits or hyphens"
+pub type ClauseId = Slug
+pub type PositionId = Slug
+
+pub type Title = Text
+  where not it.is_blank() and it.char_count() <= 200, "must have 1 to 200 characters"
+
+pub type Wording = Text where it.char_count() <= 2_000, "must have at most 2,000 characters"
+
+pub type Grade = preferred | acceptable | unacceptable
+
+pub data Position { id: PositionId, grade: Grade, wording: Wording = "" }
+
+fn is_ranked(positions: [Position]) -> Bool {
+  every i in 1..positions.size { Int(positions[i - 1].grade) <= Int(positions[i].grade) }
+}
+
+fn has_distinct_ids(positions: [Position]) -> Bool {
+  Set.of(positions.map(position => position.id)).size == positions.size
+}
+
+pub type Ranking = List<Position>
+  where 1 <= it.size <= 50 and has_distinct_ids(it) and is_ranked(it),
+    "must be 1 to 50 positions with different ids, in order from preferred to unacceptable"
+
+pub data Clause { title: Title, positions: Ranking }
+
+// A position's place in the list, where 0 is the one that the firm likes best.
+pub fn Clause.rank(self, id: Str) -> Size? { @positions.find_where(position => position.id == id) }
+
+// Drafts name positions by id, so a revision may add, reword and reorder them, but not drop one.
+// Dropping only the unused ones would reveal what's used in deals that the caller can't see.
+pub fn Clause.keeps_positions_of(self, earlier: Clause) -> Bool {
+  earlier.positions.all(position => @rank(position.id) is not none)
+}

@@ -1,0 +1,30 @@
+// The stored data, and the rules that every change has to follow.
+import server/saved_state { Tx }
+import server/store
+import ./playbook { Clause }
+import ./roles { Role }
+
+pub type State { pub clauses: store.Table<Text, Clause> = store.Table() }
+pub State is store.Tables
+
+pub const database = saved_state.Database<State>.new()
+
+pub State is saved_state.Stored {
+  keeps_members = true
+
+  // Routes refuse these things themselves. If one forgets, its change isn't saved.
+  fn rules(before: State, after: State, edit tx: Tx) {
+    State { clauses } = after  // A new table won't compile until it's listed here.
+    is_partner = tx.role >= Role.partner.level
+
+    by_partner = clauses.all_changes(before.clauses, (_, _, _) => is_partner)
+    tx.guard_rule("only a partner changes the playbook", by_partner)
+
+    keeps_positions = clauses.all_changes(before.clauses, (_, old_clause, new_clause) => {
+      earlier = old_clause else return true
+      new_clause is some(clause) and clause.keeps_positions_of(earlier)
+    })
+
+    tx.guard_rule("no clause or position is ever dropped", keeps_positions)
+  }
+}

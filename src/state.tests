@@ -1,0 +1,32 @@
+// These tests break each rule in `State.rules` on purpose. The routes never do, so nothing else
+// would notice if a rule were weakened or removed.
+import ./playbook { Position, PositionId }
+
+fn cap(ids: [PositionId]) -> Clause {
+  Clause { title: "Cap", positions: ids.map(id => Position { id, grade: :acceptable }) }
+}
+
+fn starting_state() -> State {
+  var state = State {}
+  state.clauses.put("cap", cap(["low", "high"]))
+  state
+}
+
+fn is_allowed(member_id: Str, role: Role, make_edit: fn(edit State)) -> Bool {
+  before = starting_state()
+  var after = copy before, tx = saved_state.fake_tx(member_id, Moment.epoch(), role.level)
+  make_edit(edit after)
+  saved_state.run_rules(before, after, edit tx)
+  tx.broken_rule is none
+}
+
+test "only a partner changes the playbook" {
+  expect is_allowed("pat", :partner, state => state.clauses.put("law", cap(["ours"])))
+  expect not is_allowed("lee", :lawyer, state => state.clauses.put("law", cap(["ours"])))
+}
+
+test "no clause or position is ever dropped" {
+  expect is_allowed("pat", :partner, state => state.clauses.put("cap", cap(["high", "low"])))
+  expect not is_allowed("pat", :partner, state => state.clauses.put("cap", cap(["low"])))
+  expect not is_allowed("pat", :partner, state => state.clauses.remove("cap"))
+}
