@@ -12,6 +12,30 @@ pub fn log_in(name: Str) -> TestClient {
   as_user(name).with_login(anonymous().post("/login", login))
 }
 
+pub data Person { id: Text, client: TestClient }
+
+// Accepts an invitation, and logs in.
+pub fn join(invitation: Reply) -> TestClient {
+  name = invitation.text_at("name")
+  form = json.object().put("code", invitation.text_at("code")).put("password", "{name} password")
+  expect anonymous().post("/join", form.finish()).status() == 204
+  log_in(name)
+}
+
+pub fn set_access(admin: TestClient, id: Str, role: Str, is_disabled: Bool = false) -> Reply {
+  admin.put(
+    "/members/{id}",
+    json.object().put("role", role).put("is_disabled", is_disabled).finish(),
+  )
+}
+
+pub fn hire(admin: TestClient, name: Str, role: Str = "lawyer") -> Person {
+  invitation = admin.post("/members", json.object().put("name", name).finish())
+  person = Person { id: invitation.text_at("id"), client: join(invitation) }
+  expect set_access(admin, person.id, role).status() == 200
+  person
+}
+
 data PositionForm is json.Json { id: Text, grade: Text }
 
 // Saves a clause whose first position is preferred, and whose last is unacceptable.

@@ -2,14 +2,15 @@
 import server/access_test { Customer }
 import server/request_search
 import server/scenarios
-import ./firm { log_in, put_clause, with_server }
+import ./firm { hire, log_in, put_clause, with_server }
 
 with scenarios
 
 fn set_up_firm(name: Str) -> Customer {
   root = log_in("root")
-  _ = put_clause(root, "cap-{name}", ["1x", "2x", "none"])
-  Customer { people: [root] }
+  (partner, lawyer) = (hire(root, "{name}-partner", "partner"), hire(root, "{name}-lawyer"))
+  _ = put_clause(partner.client, "cap-{name}", ["1x", "2x", "none"])
+  Customer { people: [root, partner.client, lawyer.client] }
 }
 
 // This fails if a generated request breaks a rule in state.stet, causes a panic or gets a 500.

@@ -1,4 +1,5 @@
 // A member's rank in the firm. Each role may do all that the ones before it may.
+import server/http
 import server/verbs
 
 pub table Role | level: Int {
@@ -9,3 +10,4 @@ pub table Role | level: Int {
 
 // A handler that takes one of these refuses lower roles with 403.
 pub type Partner = verbs.HasRole<Text, 1>
+pub type Admin = http.Staff<Text>

@@ -1,0 +1,69 @@
+import server/scenarios { anonymous, day, wait }
+import ./firm { hire, put_clause, with_server }
+
+with scenarios
+
+test "only an admin invites people, and a code works once" {
+  with_server(() => {
+    root = firm.log_in("root")
+    invitation = root.post("/members", `{"name":"lee"}`)
+    expect invitation.text_at("role") == "lawyer"
+    expect firm.join(invitation).get("/members").int_at("members.size") == 2
+
+    again = json.object().put("code", invitation.text_at("code")).put("password", "a new password")
+    expect anonymous().post("/join", again.finish()).status() == 403
+    expect root.post("/members", `{"name":"lee"}`).status() == 409
+    expect hire(root, "pat", "partner").client.post("/members", `{"name":"kim"}`).status() == 403
+    expect anonymous().get("/members").status() == 401
+  })
+}
+
+test "a change of role or a dismissal applies at once" {
+  with_server(() => {
+    root = firm.log_in("root")
+    lee = hire(root, "lee")
+    expect put_clause(lee.client, "cap", ["1x"]).status() == 403
+    expect firm.set_access(lee.client, lee.id, "partner").status() == 403
+
+    _ = firm.set_access(root, lee.id, "partner")
+    expect put_clause(lee.client, "cap", ["1x"]).status() == 201
+
+    _ = firm.set_access(root, lee.id, "partner", is_disabled: true)
+    expect lee.client.get("/members").status() == 401
+  })
+}
+
+test "an admin can be retired, but only by another" {
+  with_server(() => {
+    root = firm.log_in("root")
+    ada = hire(root, "ada", "admin")
+    expect firm.set_access(ada.client, ada.id, "lawyer").text_at("error") == "own_access"
+    expect firm.set_access(root, ada.id, "lawyer").text_at("role") == "lawyer"
+  })
+}
+
+test "a new invitation replaces an expired code or a lost password" {
+  with_server(() => {
+    root = firm.log_in("root")
+    first = root.post("/members", `{"name":"lee"}`)
+    wait(day * 8)
+    late = json.object().put("code", first.text_at("code")).put("password", "lee password")
+    expect anonymous().post("/join", late.finish()).status() == 403
+
+    path = "/members/{first.text_at("id")}/invitation"
+    lee = firm.join(root.post(path, ""))
+    expect firm.join(root.post(path, "")).get("/members").status() == 200
+    expect lee.get("/members").status() == 401
+  })
+}
+
+test "changing a password takes the old one" {
+  with_server(() => {
+    root = firm.log_in("root")
+    wrong = root.put("/me/password", `{"old_password":"a wrong guess","password":"a new password"}`)
+    expect wrong.status() == 403
+    right = root.put("/me/password", `{"old_password":"root password","password":"a new password"}`)
+    expect right.status() == 200
+    expect anonymous().post("/login", `{"name":"root","password":"a new password"}`).status() == 200
+  })
+}
