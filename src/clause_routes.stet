@@ -1,18 +1,34 @@
 // The routes for the firm's playbook.
 import error
 import json { Json }
-import server/http { Request, Response }
+import server/http { Request, Response, SignedIn }
 import server/verbs { Verbs }
 import ./playbook { Clause, ClauseId, Ranking, Title }
 import ./roles { Partner }
 import ./state { database }
 
-pub fn add_routes(edit router: http.Router<Text>) { router.write("PUT /clauses/:clause", save) }
+pub fn add_routes(edit router: http.Router<Text>) {
+  router.read("GET /clauses", list)
+  router.read("GET /clauses/:clause", show)
+  router.write("PUT /clauses/:clause", save)
+}
 
 data ClauseView is Json { id: Text, title: Text, positions: Ranking }
 
 fn view(id: Str, clause: Clause) -> ClauseView {
   ClauseView { id, title: clause.title, positions: clause.positions }
+}
+
+data ClauseList is Json { clauses: List<ClauseView> }
+
+fn list(_: SignedIn<Text>, request: Request) -> ClauseList {
+  database.read(request, state => {
+    ClauseList { clauses: state.clauses.all().map(row => view(row.key(), row.value())) }
+  })
+}
+
+fn show(_: SignedIn<Text>, clause: ClauseId) -> ClauseView {
+  view(clause, error.found(database.state().clauses.get(clause)))
 }
 
 data ClauseForm is Json { title: Title, positions: Ranking }

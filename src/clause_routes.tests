@@ -1,5 +1,5 @@
 import server/scenarios { anonymous, kill, start }
-import ./firm { log_in, put_clause, with_server }
+import ./firm { hire, log_in, put_clause, with_server }
 
 with scenarios
 
@@ -22,5 +22,19 @@ test "a list that's empty or repeats a position is refused" {
     root = log_in("root")
     expect put_clause(root, "cap", []).status() == 400
     expect put_clause(root, "cap", ["1x", "1x"]).text_at("field") == "positions"
+  })
+}
+
+test "every lawyer can read the playbook, and strangers can't" {
+  with_server(() => {
+    root = log_in("root")
+    lee = hire(root, "lee").client
+    _ = put_clause(root, "law", ["ours", "theirs"])
+    _ = put_clause(root, "cap", ["1x", "2x", "none"])
+
+    expect lee.get("/clauses").text_at("clauses.1.id") == "law"
+    expect lee.get("/clauses/cap").text_at("positions.2.grade") == "unacceptable"
+    expect lee.get("/clauses/audit").status() == 404
+    expect anonymous().get("/clauses").status() == 401
   })
 }
