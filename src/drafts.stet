@@ -1,0 +1,73 @@
+// The drafts of one deal, and where they leave each clause.
+import ./playbook { ClauseId, PositionId }
+
+pub type Side = ours | theirs
+
+pub type Positions = Map<ClauseId, PositionId>
+  where 1 <= it.size <= 200, "must give the positions of 1 to 200 clauses"
+
+pub data Draft { side: Side, positions: Positions, posted_by: Text, posted_at: Moment }
+
+// Each side's latest position on one clause. It's none for a side that hasn't stated one.
+pub data Standing { ours: Text? = none, theirs: Text? = none }
+
+pub fn Standing.of_side(self, side: Side) -> Text? {
+  match side {
+    :ours => @ours
+    :theirs => @theirs
+  }
+}
+
+pub fn Standing.after(self, side: Side, position: Str) -> Standing {
+  match side {
+    :ours => Standing { ours: position, theirs: @theirs }
+    :theirs => Standing { ours: @ours, theirs: position }
+  }
+}
+
+pub fn Standing.is_settled(self) -> Bool { @ours is not none and @ours == @theirs }
+
+// The position in the last of a side's drafts that mentions the clause.
+pub spec fn latest(drafts: [Draft], side: Side, clause: Str) -> Text? {
+  last = drafts.last() else return none
+  if last.side == side and last.positions.get(clause) is some(position) { return position }
+  latest(drafts[..drafts.size - 1], side, clause)
+}
+
+pub spec fn latest_match(drafts: [Draft], clause: Str) -> Bool {
+  latest(drafts, :ours, clause) is some(position) and latest(drafts, :theirs, clause) == position
+}
+
+pub fn standing(drafts: [Draft], clause: Str) -> Standing {
+  claim result.ours == latest(drafts, :ours, clause)
+  claim result.theirs == latest(drafts, :theirs, clause)
+  claim result.is_settled() == latest_match(drafts, clause)
+
+  // A side can't settle a clause by itself.
+  claim if result.is_settled() { drafts.any(draft => draft.side == :ours) }
+  claim if result.is_settled() { drafts.any(draft => draft.side == :theirs) }
+
+  var current = Standing {}
+  for done, draft in drafts {
+    invariant current.ours == latest(drafts[..done], :ours, clause)
+    invariant current.theirs == latest(drafts[..done], :theirs, clause)
+
+    if draft.positions.get(clause) is some(position) {
+      current = current.after(draft.side, position)
+    }
+  }
+
+  current
+}
+
+// The round that each draft belongs to, from 1. A round is one side's turn and the other's answer,
+// so a new one begins when the side that sent the first draft comes back.
+pub fn rounds(drafts: [Draft]) -> List<Int> {
+  var numbers = List<Int>(), round = 1
+  for at, draft in drafts {
+    if at > 0 and draft.side == drafts[0].side and drafts[at - 1].side != draft.side { round += 1 }
+    numbers.push(round)
+  }
+
+  numbers
+}

@@ -1,0 +1,24 @@
+// A short way to write drafts in tests.
+import ./drafts { Draft, Positions, Side }
+import ./playbook { ClauseId, PositionId, Slug }
+
+fn slug(text: Str) -> Slug { Slug.of("{text}") else panic("that isn't a slug") }
+
+// Reads a line such as "ours cap=1x law=ny".
+pub fn draft(line: Str) -> Draft {
+  words = line.words().list()
+  var positions = Map<ClauseId, PositionId>()
+  for word in words[1..] {
+    (clause, position) = word.cut('=')
+    positions[slug(clause)] = slug(position else "")
+  }
+
+  Draft {
+    side: Side.from_name(words[0]) else panic("that isn't a side"),
+    positions: Positions.of(positions) else panic("a draft needs a clause"),
+    posted_by: "lee",
+    posted_at: Moment.epoch(),
+  }
+}
+
+pub fn exchange(lines: [Str]) -> List<Draft> { lines.map(line => draft(line)) }
