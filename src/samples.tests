@@ -1,6 +1,6 @@
 // A short way to write drafts in tests.
 import ./drafts { Draft, Positions, Side }
-import ./playbook { ClauseId, PositionId, Slug }
+import ./playbook { Clause, ClauseId, Position, PositionId, Slug }
 
 fn slug(text: Str) -> Slug { Slug.of("{text}") else panic("that isn't a slug") }
 
@@ -22,3 +22,9 @@ pub fn draft(line: Str) -> Draft {
 }
 
 pub fn exchange(lines: [Str]) -> List<Draft> { lines.map(line => draft(line)) }
+
+// The positions are a, b, c and d, where a is the firm's favorite.
+pub fn four_positions() -> Clause {
+  ids: List<PositionId> = ["a", "b", "c", "d"]
+  Clause { title: "Any", positions: ids.map(id => Position { id, grade: :acceptable }) }
+}
