@@ -40,3 +40,6 @@ pub fn Clause.rank(self, id: Str) -> Size? { @positions.find_where(position => p
 pub fn Clause.keeps_positions_of(self, earlier: Clause) -> Bool {
   earlier.positions.all(position => @rank(position.id) is not none)
 }
+
+// Every clause, by its id.
+pub type Playbook = Map<Text, Clause>

@@ -1,6 +1,6 @@
 // A short way to write drafts in tests.
 import ./drafts { Draft, Positions, Side }
-import ./playbook { Clause, ClauseId, Position, PositionId, Slug }
+import ./playbook { Clause, ClauseId, Playbook, Position, PositionId, Slug }
 
 fn slug(text: Str) -> Slug { Slug.of("{text}") else panic("that isn't a slug") }
 
@@ -27,4 +27,8 @@ pub fn exchange(lines: [Str]) -> List<Draft> { lines.map(line => draft(line)) }
 pub fn four_positions() -> Clause {
   ids: List<PositionId> = ["a", "b", "c", "d"]
   Clause { title: "Any", positions: ids.map(id => Position { id, grade: :acceptable }) }
+}
+
+pub fn three_clauses() -> Playbook {
+  Map.of(["audit", "cap", "law"], id => ("{id}", four_positions()))
 }
