@@ -1,4 +1,5 @@
 // A short way to write drafts in tests.
+import ./deals { Deal, Details, Status }
 import ./drafts { Draft, Positions, Side }
 import ./playbook { Clause, ClauseId, Playbook, Position, PositionId, Slug }
 
@@ -31,4 +32,16 @@ pub fn four_positions() -> Clause {
 
 pub fn three_clauses() -> Playbook {
   Map.of(["audit", "cap", "law"], id => ("{id}", four_positions()))
+}
+
+pub fn deal(lines: [Str], status: Status = :open) -> Deal {
+  var made = Deal(Details { name: "Hosting", kind: "saas", counterparty: "Acme", value: 100 })
+  for at, line in lines { made.add_draft(at + 1, draft(line), three_clauses()) }
+  match status {
+    :open => {}
+    :signed => made.sign()
+    :abandoned => made.abandon()
+  }
+
+  made
 }

@@ -1,0 +1,105 @@
+// One negotiation: its drafts, whether it has ended, and its outcome on each clause.
+import server/store
+import ./drafts { Draft, latest, latest_match, standing }
+import ./playbook { Playbook, Slug, Title }
+
+const max_drafts = 200
+
+// A deal's worth, in whole units of the currency that the firm reports in.
+pub type Value = Int where 0 <= it
+
+pub data Details { name: Title, kind: Slug, counterparty: Title, value: Value? = none }
+
+pub type Status = open | signed | abandoned
+
+pub type Deal {
+  pub details: Details,
+  pub readonly status: Status = :open,
+  pub readonly drafts: List<Draft> = [],
+}
+
+pub Deal is store.Row
+pub Deal is Equal
+
+pub type Refusal =
+  | closed
+  | not_next_draft(Int)  // the number that the next draft has to have
+  | not_last_draft
+  | too_many_drafts
+  | no_drafts
+  | unknown_position(Text)  // This and the rest hold a clause's id.
+  | missing_clause(Text)
+  | unsettled(Text)
+
+pub fn Deal.new(details: Details) -> Deal { Deal { details } }
+
+// The clauses that have been raised. The last draft has them all.
+pub fn Deal.clause_ids(self) -> List<Text> {
+  last = @drafts.last() else return []
+  last.positions.map((id, _) => "{id}").sorted()
+}
+
+// The poster says which number the draft is, so two people who post the same one can't both add it.
+pub fn Deal.add_draft(edit self, number: Int, draft: Draft, playbook: Playbook) {
+  claim if succeeds { old @status is :open and number == (old @drafts).size + 1 }
+  claim identical(@drafts, if succeeds { old @drafts + [draft] } else { old @drafts })
+  claim @status == old @status
+
+  if @status is not :open { fail Refusal.closed }
+  if number != @drafts.size + 1 { fail Refusal.not_next_draft(@drafts.size + 1) }
+  if number > max_drafts { fail Refusal.too_many_drafts }
+  for id, position in draft.positions {
+    if playbook.get(id)?.rank(position) is none { fail Refusal.unknown_position(id) }
+  }
+
+  // Guessing at a clause that was left out could make it look settled.
+  if @clause_ids().first_where(id => not draft.positions.has(id)) is some(missing) {
+    fail Refusal.missing_clause(missing)
+  }
+
+  @drafts.push(draft)
+}
+
+// Takes back the last draft, so that a mistake can be corrected.
+pub fn Deal.withdraw_draft(edit self, number: Int) {
+  if @status is not :open { fail Refusal.closed }
+  if @drafts.is_empty() or number != @drafts.size { fail Refusal.not_last_draft }
+  _ = @drafts.pop()
+}
+
+pub fn Deal.sign(edit self) {
+  if @status is not :open { fail Refusal.closed }
+  if @drafts.is_empty() { fail Refusal.no_drafts }
+  for id in @clause_ids() {
+    if not standing(@drafts, id).is_settled() { fail Refusal.unsettled(id) }
+  }
+
+  @status = :signed
+}
+
+pub fn Deal.abandon(edit self) {
+  if @status is not :open { fail Refusal.closed }
+  @status = :abandoned
+}
+
+pub fn Deal.resume(edit self) { @status = :open }
+
+pub type Outcome = agreed(Text) | unfinished | abandoned
+
+pub fn Deal.outcome(self, clause: Str) -> Outcome {
+  claim (result is :agreed(_)) == (@status is :signed and latest_match(@drafts, clause))
+  claim (result is :abandoned) == (@status is :abandoned)
+
+  // Nothing is reported as agreed that either side's last word didn't say.
+  claim if result is :agreed(position) {
+    latest(@drafts, :ours, clause) == position and latest(@drafts, :theirs, clause) == position
+  }
+
+  if @status is :abandoned { return :abandoned }
+  last = standing(@drafts, clause)
+  if @status is :signed and last.is_settled() and last.ours is some(position) {
+    return :agreed(position)
+  }
+
+  :unfinished
+}
