@@ -48,3 +48,9 @@ pub fn put_clause(partner: TestClient, id: Str, position_ids: [Str]) -> Reply {
 
   partner.put("/clauses/{id}", json.object().put("title", id).put("positions", positions).finish())
 }
+
+// Returns the new deal's id.
+pub fn open_deal(lawyer: TestClient, name: Str, kind: Str = "saas") -> Text {
+  form = json.object().put("name", name).put("kind", kind).put("counterparty", "Acme")
+  lawyer.post("/deals", form.put("value", 100).finish()).text_at("id")
+}

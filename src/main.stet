@@ -11,12 +11,14 @@ import server/members
 import server/saved_state
 import ./accounts
 import ./clause_routes
+import ./deal_routes
 import ./roles { Role }
 import ./state { database }
 
 fn add_routes(edit router: http.Router<Text>) {
   accounts.add_routes(edit router)
   clause_routes.add_routes(edit router)
+  deal_routes.add_routes(edit router)
   router.health("/healthz", () => true)
 }
 
@@ -28,7 +30,10 @@ fn main() {
   system.private_file_modes()  // so that this machine's other users can't read what it saves
   host = settings.host("HOST") else "127.0.0.1"
   port = settings.port("PORT") else 8080
-  http_config = http.Config { staff_role: Role.admin.level, logged_params: ["clause", "member"] }
+  http_config = http.Config {
+    staff_role: Role.admin.level,
+    logged_params: ["clause", "deal", "member"],
+  }
 
   // Check the settings first, since opening the data may upgrade it, and that can't be undone.
   http_config.validate(host)

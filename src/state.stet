@@ -1,10 +1,20 @@
 // The stored data, and the rules that every change has to follow.
+part access
+
+import error
+import uuid
+import server/http { SignedIn }
 import server/saved_state { Tx }
 import server/store
+import ./deals { Deal, Details }
 import ./playbook { Clause }
 import ./roles { Role }
 
-pub type State { pub clauses: store.Table<Text, Clause> = store.Table() }
+pub type State {
+  pub clauses: store.Table<Text, Clause> = store.Table(),
+  deals: store.Table<Text, Deal> = store.Table(),
+}
+
 pub State is store.Tables
 
 pub const database = saved_state.Database<State>.new()
@@ -14,7 +24,7 @@ pub State is saved_state.Stored {
 
   // Routes refuse these things themselves. If one forgets, its change isn't saved.
   fn rules(before: State, after: State, edit tx: Tx) {
-    State { clauses } = after  // A new table won't compile until it's listed here.
+    State { clauses, deals: _ } = after  // A new table won't compile until it's listed here.
     is_partner = tx.role >= Role.partner.level
 
     by_partner = clauses.all_changes(before.clauses, (_, _, _) => is_partner)

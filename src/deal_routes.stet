@@ -1,0 +1,71 @@
+// The routes that open, list and describe deals.
+import json { Json }
+import server/http { Request, Response, SignedIn }
+import server/verbs { Verbs }
+import ./deals { Deal, Details, Status, Value }
+import ./playbook { Slug, Title }
+import ./state { database }
+
+pub fn add_routes(edit router: http.Router<Text>) {
+  router.read("GET /deals", list)
+  router.write("POST /deals", open)
+  router.read("GET /deals/:deal", show)
+  router.write("PUT /deals/:deal", correct)
+}
+
+data Summary {
+  id: Text,
+  name: Text,
+  kind: Text,
+  counterparty: Text,
+  value: Int?,
+  status: Status,
+  drafts: Int,
+}
+
+Summary is Json { writes_null = true }
+
+fn summary(id: Str, deal: Deal) -> Summary {
+  Details { name, kind, counterparty, value } = deal.details
+  Summary { id, name, kind, counterparty, value, status: deal.status, drafts: deal.drafts.size }
+}
+
+type PageSize = Int where 1 <= it <= 200
+data Wanted is http.Query { before: Text? = none, limit: PageSize = 50 }
+
+data DealList { deals: List<Summary>, next: Text? }
+DealList is Json { writes_null = true }
+
+fn list(caller: SignedIn<Text>, request: Request, wanted: Wanted) -> DealList {
+  database.read(request, state => {
+    ids = state.deal_ids(caller, wanted.before, wanted.limit + 1)
+    DealList {
+      deals: ids.first_items(wanted.limit).map(id => summary(id, state.deal(caller, id))),
+      next: if ids.size > wanted.limit { ids[wanted.limit - 1] } else { none },
+    }
+  })
+}
+
+data DealForm is Json { name: Title, kind: Slug, counterparty: Title, value: Value? = none }
+
+fn DealForm.details(self) -> Details {
+  Details { name: @name, kind: @kind, counterparty: @counterparty, value: @value }
+}
+
+fn open(caller: SignedIn<Text>, request: Request, form: DealForm) -> Response {
+  database.write(request, caller, (state, tx) => {
+    id = state.add_deal(tx, form.details())
+    http.json_of(201, summary(id, Deal(form.details())))
+  })
+}
+
+fn show(caller: SignedIn<Text>, deal: Str) -> Summary {
+  summary(deal, database.state().deal(caller, deal))
+}
+
+fn correct(caller: SignedIn<Text>, request: Request, deal: Str, form: DealForm) -> Response {
+  database.write(request, caller, (state, tx) => {
+    corrected = state.change_deal(tx, deal, stored => stored.details = form.details())
+    http.json_of(200, summary(deal, corrected))
+  })
+}

@@ -1,0 +1,43 @@
+import server/scenarios { anonymous, wait }
+import ./firm { hire, log_in, open_deal, with_server }
+
+with scenarios
+
+test "a colleague can read a deal and correct its details" {
+  with_server(() => {
+    root = log_in("root")
+    lee = hire(root, "lee").client
+    id = open_deal(root, "Hosting")
+    expect lee.get("/deals/{id}").text_at("status") == "open"
+    expect anonymous().get("/deals/{id}").status() == 401
+    expect lee.get("/deals/other").status() == 404
+
+    _ = lee.put("/deals/{id}", `{"name":"Hosting","kind":"nda","counterparty":"Bolt"}`)
+    expect root.get("/deals/{id}").text_at("counterparty") == "Bolt"
+  })
+}
+
+test "bad details are refused" {
+  with_server(() => {
+    root = log_in("root")
+    expect root.post("/deals", `{"name":"A","kind":"SaaS","counterparty":"B"}`).status() == 400
+    expect root.post("/deals", `{"name":" ","kind":"nda","counterparty":"B"}`).status() == 400
+    negative = root.post("/deals", `{"name":"A","kind":"nda","counterparty":"B","value":-1}`)
+    expect negative.text_at("field") == "value"
+  })
+}
+
+test "deals are listed newest first, in pages" {
+  with_server(() => {
+    root = log_in("root")
+    for name in ["A", "B", "C"] {
+      _ = open_deal(root, name)
+      wait(1s)
+    }
+
+    first = root.get("/deals?limit=2")
+    expect first.text_at("deals.0.name") == "C" and first.text_at("deals.1.name") == "B"
+    second = root.get("/deals?limit=1&before={first.text_at("next")}")
+    expect second.text_at("deals.0.name") == "A" and second.json_at("next") == "null"
+  })
+}
