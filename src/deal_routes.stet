@@ -13,7 +13,7 @@ pub fn add_routes(edit router: http.Router<Text>) {
   router.write("PUT /deals/:deal", correct)
 }
 
-data Summary {
+pub data Summary {
   id: Text,
   name: Text,
   kind: Text,
@@ -25,7 +25,7 @@ data Summary {
 
 Summary is Json { writes_null = true }
 
-fn summary(id: Str, deal: Deal) -> Summary {
+pub fn summary(id: Str, deal: Deal) -> Summary {
   Details { name, kind, counterparty, value } = deal.details
   Summary { id, name, kind, counterparty, value, status: deal.status, drafts: deal.drafts.size }
 }

@@ -2,6 +2,7 @@
 import json
 import server/scenarios { Reply, TestClient, anonymous, as_user }
 import ./main as server
+import ./samples
 
 pub fn with_server(scene: fn()) {
   scenarios.run(server.main, settings: ["ADMIN_NAME=root", "ADMIN_PASSWORD=root password"], scene)
@@ -53,4 +54,20 @@ pub fn put_clause(partner: TestClient, id: Str, position_ids: [Str]) -> Reply {
 pub fn open_deal(lawyer: TestClient, name: Str, kind: Str = "saas") -> Text {
   form = json.object().put("name", name).put("kind", kind).put("counterparty", "Acme")
   lawyer.post("/deals", form.put("value", 100).finish()).text_at("id")
+}
+
+// Runs a scene as the admin of a firm whose playbook is like `samples.three_clauses`.
+pub fn with_firm(scene: fn(TestClient)) {
+  with_server(() => {
+    root = log_in("root")
+    for id in ["audit", "cap", "law"] { _ = put_clause(root, id, ["a", "b", "c", "d"]) }
+    scene(root)
+  })
+}
+
+// `line` is as in "ours cap=a law=b".
+pub fn post_draft(lawyer: TestClient, deal: Str, number: Int, line: Str) -> Reply {
+  draft = samples.draft(line)
+  form = json.object().put("number", number).put("side", draft.side.name)
+  lawyer.post("/deals/{deal}/drafts", form.put("positions", draft.positions).finish())
 }

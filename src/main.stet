@@ -12,6 +12,7 @@ import server/saved_state
 import ./accounts
 import ./clause_routes
 import ./deal_routes
+import ./draft_routes
 import ./roles { Role }
 import ./state { database }
 
@@ -19,6 +20,7 @@ fn add_routes(edit router: http.Router<Text>) {
   accounts.add_routes(edit router)
   clause_routes.add_routes(edit router)
   deal_routes.add_routes(edit router)
+  draft_routes.add_routes(edit router)
   router.health("/healthz", () => true)
 }
 

@@ -7,7 +7,7 @@ import server/http { SignedIn }
 import server/saved_state { Tx }
 import server/store
 import ./deals { Deal, Details }
-import ./playbook { Clause }
+import ./playbook { Clause, Playbook }
 import ./roles { Role }
 
 pub type State {
@@ -19,12 +19,14 @@ pub State is store.Tables
 
 pub const database = saved_state.Database<State>.new()
 
+pub fn State.playbook(self) -> Playbook { @clauses.all().to_map() }
+
 pub State is saved_state.Stored {
   keeps_members = true
 
   // Routes refuse these things themselves. If one forgets, its change isn't saved.
   fn rules(before: State, after: State, edit tx: Tx) {
-    State { clauses, deals: _ } = after  // A new table won't compile until it's listed here.
+    State { clauses, deals } = after  // A new table won't compile until it's listed here.
     is_partner = tx.role >= Role.partner.level
 
     by_partner = clauses.all_changes(before.clauses, (_, _, _) => is_partner)
@@ -36,5 +38,14 @@ pub State is saved_state.Stored {
     })
 
     tx.guard_rule("no clause or position is ever dropped", keeps_positions)
+
+    closed_is_fixed = deals.all_changes(before.deals, (_, old_deal, new_deal) => {
+      earlier = old_deal else return true
+      deal = new_deal else return false
+      earlier.status is :open
+        or (deal.drafts == earlier.drafts and (deal.status == earlier.status or is_partner))
+    })
+
+    tx.guard_rule("a closed deal stays as it is until a partner resumes it", closed_is_fixed)
   }
 }

@@ -1,6 +1,7 @@
 // These tests break each rule in `State.rules` on purpose. The routes never do, so nothing else
 // would notice if a rule were weakened or removed.
 import ./playbook { Position, PositionId }
+import ./samples
 
 fn cap(ids: [PositionId]) -> Clause {
   Clause { title: "Cap", positions: ids.map(id => Position { id, grade: :acceptable }) }
@@ -9,6 +10,8 @@ fn cap(ids: [PositionId]) -> Clause {
 fn starting_state() -> State {
   var state = State {}
   state.clauses.put("cap", cap(["low", "high"]))
+  state.deals.put("open", samples.deal(["ours cap=a"]))
+  state.deals.put("closed", samples.deal(["ours cap=a"], :abandoned))
   state
 }
 
@@ -29,4 +32,13 @@ test "no clause or position is ever dropped" {
   expect is_allowed("pat", :partner, state => state.clauses.put("cap", cap(["high", "low"])))
   expect not is_allowed("pat", :partner, state => state.clauses.put("cap", cap(["low"])))
   expect not is_allowed("pat", :partner, state => state.clauses.remove("cap"))
+}
+
+test "a closed deal stays as it is until a partner resumes it" {
+  (resumed, rewritten) = (samples.deal(["ours cap=a"]), samples.deal(["ours cap=b"], :abandoned))
+  expect is_allowed("lee", :lawyer, state => state.deals.put("open", rewritten))
+  expect is_allowed("pat", :partner, state => state.deals.put("closed", resumed))
+  expect not is_allowed("lee", :lawyer, state => state.deals.put("closed", resumed))
+  expect not is_allowed("pat", :partner, state => state.deals.put("closed", rewritten))
+  expect not is_allowed("pat", :partner, state => state.deals.remove("closed"))
 }

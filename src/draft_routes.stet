@@ -1,0 +1,115 @@
+// The routes that move a negotiation along: posting its drafts, and ending it.
+import error
+import json { Json }
+import server/http { Request, Response, SignedIn }
+import server/verbs { Verbs }
+import ./deal_routes { summary }
+import ./deals { Deal, Refusal }
+import ./drafts { Draft, Positions, Side, rounds }
+import ./roles { Partner }
+import ./state { database }
+
+pub fn add_routes(edit router: http.Router<Text>) {
+  router.read("GET /deals/:deal/drafts", list)
+  router.write("POST /deals/:deal/drafts", post)
+  router.write("DELETE /deals/:deal/drafts/:number", withdraw)
+  router.write("POST /deals/:deal/sign", sign)
+  router.write("POST /deals/:deal/abandon", abandon)
+  router.write("POST /deals/:deal/resume", resume)
+}
+
+fn to_error(refusal: Refusal) -> error.Error {
+  match refusal {
+    :closed => error.conflict("The deal is closed.", code: "closed")
+    :not_next_draft(next) =>
+      error.conflict("The next draft is number {next}.", code: "not_next_draft")
+    :not_last_draft =>
+      error.conflict("Only the last draft can be withdrawn.", code: "not_last_draft")
+    :too_many_drafts => error.conflict("The deal has too many drafts.", code: "too_many_drafts")
+    :no_drafts => error.conflict("The deal has no drafts.", code: "no_drafts")
+    :unknown_position(id) =>
+      about(id, error.bad_request("isn't in the playbook", code: "unknown_position"))
+    :missing_clause(id) =>
+      about(id, error.bad_request("was in the last draft, so it's needed", code: "missing_clause"))
+    :unsettled(id) => about(id, error.conflict("isn't settled", code: "unsettled"))
+  }
+}
+
+fn about(clause: Str, failure: error.Error) -> error.Error {
+  error.with_field(failure, "positions.{clause}")
+}
+
+data DraftView is Json {
+  number: Int,
+  round: Int,
+  side: Side,
+  positions: Positions,
+  posted_by: Text,
+  posted_at: Moment,
+}
+
+data DraftList is Json { drafts: List<DraftView> }
+
+fn list(caller: SignedIn<Text>, request: Request, deal: Str) -> DraftList {
+  database.read(request, state => {
+    posted = state.deal(caller, deal).drafts
+    var views = List<DraftView>()
+    for at, round in rounds(posted) {
+      Draft { side, positions, posted_by, posted_at } = posted[at]
+      views.push(DraftView { number: at + 1, round, side, positions, posted_by, posted_at })
+    }
+
+    DraftList { drafts: views }
+  })
+}
+
+data DraftForm is Json { number: Int, side: Side, positions: Positions }
+
+fn post(caller: SignedIn<Text>, request: Request, deal: Str, form: DraftForm) -> Response {
+  database.write(request, caller, (state, tx) => {
+    playbook = state.playbook()
+    draft = Draft {
+      side: form.side,
+      positions: form.positions,
+      posted_by: tx.user_id,
+      posted_at: tx.now,
+    }
+
+    changed = state.change_deal(tx, deal, stored => {
+      stored.add_draft(form.number, draft, playbook) catch refusal { fail to_error(refusal) }
+    })
+
+    http.json_of(201, summary(deal, changed))
+  })
+}
+
+fn withdraw(caller: SignedIn<Text>, request: Request, deal: Str, number: Int) -> Response {
+  apply(caller, request, deal, stored => stored.withdraw_draft(number))
+}
+
+fn sign(caller: SignedIn<Text>, request: Request, deal: Str) -> Response {
+  apply(caller, request, deal, stored => stored.sign())
+}
+
+fn abandon(caller: SignedIn<Text>, request: Request, deal: Str) -> Response {
+  apply(caller, request, deal, stored => stored.abandon())
+}
+
+fn resume(partner: Partner, request: Request, deal: Str) -> Response {
+  apply(partner.caller, request, deal, stored => stored.resume())
+}
+
+inline fn apply(
+  caller: SignedIn<Text>,
+  request: Request,
+  deal: Str,
+  change: pure fn(edit Deal) fails Refusal,
+) -> Response {
+  database.write(request, caller, (state, tx) => {
+    changed = state.change_deal(tx, deal, stored => {
+      change(edit stored) catch refusal { fail to_error(refusal) }
+    })
+
+    http.json_of(200, summary(deal, changed))
+  })
+}

@@ -1,0 +1,89 @@
+import tasks
+import server/scenarios
+import ./firm { hire, open_deal, post_draft, with_firm }
+
+with scenarios
+
+test "drafts are recorded in order, and the last can be withdrawn" {
+  with_firm(root => {
+    lee = hire(root, "lee")
+    id = open_deal(root, "Hosting")
+    expect post_draft(root, id, 1, "ours cap=a").status() == 201
+    expect post_draft(lee.client, id, 2, "theirs cap=d").int_at("drafts") == 2
+    expect root.delete("/deals/{id}/drafts/1").text_at("error") == "not_last_draft"
+    expect root.delete("/deals/{id}/drafts/2").int_at("drafts") == 1
+    _ = post_draft(lee.client, id, 2, "theirs cap=c")
+
+    posted = root.get("/deals/{id}/drafts")
+    expect posted.int_at("drafts.size") == 2 and posted.int_at("drafts.1.round") == 1
+    expect posted.text_at("drafts.1.positions.cap") == "c"
+    expect posted.text_at("drafts.1.posted_by") == lee.id
+  })
+}
+
+test "a refusal names the clause that's wrong" {
+  with_firm(root => {
+    id = open_deal(root, "Hosting")
+    expect post_draft(root, id, 1, "ours cap=z").text_at("field") == "positions.cap"
+    _ = post_draft(root, id, 1, "ours cap=a law=a")
+    expect post_draft(root, id, 2, "theirs cap=a").text_at("field") == "positions.law"
+    _ = post_draft(root, id, 2, "theirs cap=a law=d")
+
+    refused = root.post("/deals/{id}/sign", "")
+    expect refused.status() == 409 and refused.text_at("field") == "positions.law"
+  })
+}
+
+test "any lawyer can close a deal, but only a partner can resume it" {
+  with_firm(root => {
+    lee = hire(root, "lee").client
+    id = open_deal(lee, "Hosting")
+    _ = post_draft(lee, id, 1, "ours cap=a")
+    expect lee.post("/deals/{id}/abandon", "").text_at("status") == "abandoned"
+    expect post_draft(lee, id, 2, "theirs cap=a").text_at("error") == "closed"
+
+    expect lee.post("/deals/{id}/resume", "").status() == 403
+    expect root.post("/deals/{id}/resume", "").text_at("status") == "open"
+    _ = post_draft(lee, id, 2, "theirs cap=a")
+    expect lee.post("/deals/{id}/sign", "").text_at("status") == "signed"
+  })
+}
+
+test "when several lawyers post the same draft at once, it's recorded once" {
+  with_firm(root => {
+    lawyers = [root, hire(root, "lee").client, hire(root, "kim").client]
+    id = open_deal(root, "Hosting")
+    statuses = simulate(only: [], () => {
+      tasks.map_index(3, i => post_draft(lawyers[i], id, 1, "ours cap=a").status())
+    })
+
+    expect statuses.sorted() == [201, 409, 409]
+    expect root.get("/deals/{id}").int_at("drafts") == 1
+  })
+}
+
+test "when a signing races with a reopened point, only one of them happens" {
+  with_firm(root => {
+    id = open_deal(root, "Hosting")
+    _ = post_draft(root, id, 1, "ours cap=a")
+    _ = post_draft(root, id, 2, "theirs cap=a")
+    statuses = simulate(only: [], () => tasks.map_index(2, i => {
+      if i == 0 { return root.post("/deals/{id}/sign", "").status() }
+      post_draft(root, id, 3, "theirs cap=d").status()
+    }))
+
+    expect statuses == [200, 409] or statuses == [409, 201]
+  })
+}
+
+test "whatever fails, an acknowledged draft is kept and a retry doesn't record it twice" {
+  with_firm(root => {
+    ids = [open_deal(root, "Hosting"), open_deal(root, "Support")]
+    replies = simulate(() => tasks.map_index(2, i => post_draft(root, ids[i], 1, "ours cap=a")))
+    for i, id in ids {
+      if replies[i].end is :status(201) { expect root.get("/deals/{id}").int_at("drafts") == 1 }
+      _ = post_draft(root, id, 1, "ours cap=a")
+      expect root.get("/deals/{id}").int_at("drafts") == 1
+    }
+  })
+}
