@@ -1,26 +1,84 @@
-// The only way to the stored deals, whose table is private. Each function is told who is asking.
+// The only way to the stored deals and bars, whose tables are private. Each function is told who is
+// asking, and to someone who is barred from a deal, it's as if that deal didn't exist.
 part of state
 
-pub fn State.deal(self, _viewer: SignedIn<Text>, id: Str) -> Deal { error.found(@deals.get(id)) }
+fn State.is_barred(self, member: Str, deal: Str) -> Bool {
+  // The rules and the claims call this too, so only this claim would notice a mistake in it.
+  claim result == (@bars.row((deal, member)) is not none)
+
+  @bars.has((deal, member))
+}
+
+fn State.visible_deal(self, member: Str, id: Str) -> Deal {
+  claim succeeds == (@deals.has(id) and not @is_barred(member, id))
+
+  error.found(if @is_barred(member, id) { none } else { @deals.get(id) })
+}
+
+// ## Reading
+
+pub fn State.deal(self, viewer: SignedIn<Text>, id: Str) -> Deal {
+  claim succeeds == (@deals.has(id) and not @is_barred(viewer.id, id))
+
+  @visible_deal(viewer.id, id)
+}
 
 // Up to `limit` deals, newest first, that are older than the deal `before`.
-pub fn State.deal_ids(self, _viewer: SignedIn<Text>, before: Text?, limit: Int) -> List<Text> {
-  var walk = @deals.all()
-  if before is some(id) { walk = walk.before(id) }
-  walk.reversed().limit(limit).keys()
+pub fn State.deal_ids(self, viewer: SignedIn<Text>, before: Text?, limit: Int) -> List<Text> {
+  claim every id in result { not @is_barred(viewer.id, id) }
+
+  var ids = List<Text>()
+  for row in @deals.all().before(before).reversed() {
+    if ids.size >= limit { break }
+    if not @is_barred(viewer.id, row.key()) { ids.push(row.key()) }
+  }
+
+  ids
 }
+
+// Each barred member's id, with their bar.
+pub fn State.bars_on(self, viewer: SignedIn<Text>, deal: Str) -> List<(Text, Bar)> {
+  _ = @deal(viewer, deal)
+  @bars.all().under(deal).map(row => (row.key().1, row.value()))
+}
+
+// ## Changing
 
 // Returns the new deal's id. Ids sort by time, and have no counter that would reveal other deals.
 pub fn State.add_deal(edit self, tx: Tx, details: Details) -> Text {
   id = "{uuid.v7(tx.now, Random.bytes(16))}"
+  if @is_barred(tx.user_id, id) { panic("a new id has no bars") }
   @deals.insert(id, Deal(details))
   id
 }
 
 // Returns the deal as `change` left it.
-pub fn State.change_deal<E>(edit self, _tx: Tx, id: Str, change: fn(edit Deal) fails E) -> Deal {
-  var deal = error.found(@deals.get(id))
+pub fn State.change_deal<E>(edit self, tx: Tx, id: Str, change: fn(edit Deal) fails E) -> Deal {
+  var deal = @visible_deal(tx.user_id, id)
   change(edit deal)
   @deals.put(id, deal)
   deal
+}
+
+pub fn State.add_bar(edit self, edit tx: Tx, deal: Str, member: Str) {
+  _ = @visible_deal(tx.user_id, deal)
+  if tx.members.get(member) is none {
+    fail error.bad_request("There's no such member.", code: "unknown_member")
+  }
+
+  // Otherwise a deal could end up hidden from everyone.
+  if member == tx.user_id {
+    fail error.conflict("You can't bar yourself.", code: "own_bar")
+  }
+
+  if @is_barred(member, deal) { return }
+  @bars.insert((deal, member), Bar { set_by: tx.user_id, set_at: tx.now })
+
+  // A repeat of one of their earlier writes would otherwise get its stored reply.
+  tx.withhold_stored_responses(member)
+}
+
+pub fn State.lift_bar(edit self, tx: Tx, deal: Str, member: Str) {
+  _ = @visible_deal(tx.user_id, deal)
+  @bars.remove((deal, member))
 }

@@ -1,9 +1,9 @@
 // The routes that open, list and describe deals.
+import format
 import json { Json }
 import server/http { Request, Response, SignedIn }
 import server/verbs { Verbs }
-import ./deals { Deal, Details, Status, Value }
-import ./playbook { Slug, Title }
+import ./deals { Deal, Details, Status }
 import ./state { database }
 
 pub fn add_routes(edit router: http.Router<Text>) {
@@ -46,16 +46,14 @@ fn list(caller: SignedIn<Text>, request: Request, wanted: Wanted) -> DealList {
   })
 }
 
-data DealForm is Json { name: Title, kind: Slug, counterparty: Title, value: Value? = none }
+// A deal can have bars from the start, so that there's no moment when those members could see it.
+data NewDeal is Json { details: format.Flat<Details>, barred: List<Text> = [] }
 
-fn DealForm.details(self) -> Details {
-  Details { name: @name, kind: @kind, counterparty: @counterparty, value: @value }
-}
-
-fn open(caller: SignedIn<Text>, request: Request, form: DealForm) -> Response {
+fn open(caller: SignedIn<Text>, request: Request, form: NewDeal) -> Response {
   database.write(request, caller, (state, tx) => {
-    id = state.add_deal(tx, form.details())
-    http.json_of(201, summary(id, Deal(form.details())))
+    id = state.add_deal(tx, form.details.value)
+    for member in form.barred { state.add_bar(edit tx, id, member) }
+    http.json_of(201, summary(id, Deal(form.details.value)))
   })
 }
 
@@ -63,9 +61,9 @@ fn show(caller: SignedIn<Text>, deal: Str) -> Summary {
   summary(deal, database.state().deal(caller, deal))
 }
 
-fn correct(caller: SignedIn<Text>, request: Request, deal: Str, form: DealForm) -> Response {
+fn correct(caller: SignedIn<Text>, request: Request, deal: Str, details: Details) -> Response {
   database.write(request, caller, (state, tx) => {
-    corrected = state.change_deal(tx, deal, stored => stored.details = form.details())
+    corrected = state.change_deal(tx, deal, stored => stored.details = details)
     http.json_of(200, summary(deal, corrected))
   })
 }

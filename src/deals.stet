@@ -1,4 +1,5 @@
 // One negotiation: its drafts, whether it has ended, and its outcome on each clause.
+import json { Json }
 import server/store
 import ./drafts { Draft, latest, latest_match, standing }
 import ./playbook { Playbook, Slug, Title }
@@ -9,6 +10,7 @@ const max_drafts = 200
 pub type Value = Int where 0 <= it
 
 pub data Details { name: Title, kind: Slug, counterparty: Title, value: Value? = none }
+pub Details is Json
 
 pub type Status = open | signed | abandoned
 

@@ -10,6 +10,7 @@ import server/http
 import server/members
 import server/saved_state
 import ./accounts
+import ./bar_routes
 import ./clause_routes
 import ./deal_routes
 import ./draft_routes
@@ -21,6 +22,7 @@ fn add_routes(edit router: http.Router<Text>) {
   clause_routes.add_routes(edit router)
   deal_routes.add_routes(edit router)
   draft_routes.add_routes(edit router)
+  bar_routes.add_routes(edit router)
   router.health("/healthz", () => true)
 }
 

@@ -10,9 +10,12 @@ import ./deals { Deal, Details }
 import ./playbook { Clause, Playbook }
 import ./roles { Role }
 
+pub data Bar { set_by: Text, set_at: Moment }
+
 pub type State {
   pub clauses: store.Table<Text, Clause> = store.Table(),
   deals: store.Table<Text, Deal> = store.Table(),
+  bars: store.Table<(Text, Text), Bar> = store.Table(),  // by deal and member
 }
 
 pub State is store.Tables
@@ -26,7 +29,7 @@ pub State is saved_state.Stored {
 
   // Routes refuse these things themselves. If one forgets, its change isn't saved.
   fn rules(before: State, after: State, edit tx: Tx) {
-    State { clauses, deals } = after  // A new table won't compile until it's listed here.
+    State { clauses, deals, bars } = after  // A new table won't compile until it's listed here.
     is_partner = tx.role >= Role.partner.level
 
     by_partner = clauses.all_changes(before.clauses, (_, _, _) => is_partner)
@@ -47,5 +50,19 @@ pub State is saved_state.Stored {
     })
 
     tx.guard_rule("a closed deal stays as it is until a partner resumes it", closed_is_fixed)
+
+    is_unbarred =
+      deals.all_changes(before.deals, (id, _, _) => not before.is_barred(tx.user_id, id))
+    kept_unbarred = tx.keeps_rule("nobody changes a deal that they're barred from", is_unbarred)
+    proved require kept_unbarred
+
+    may_set_bars = bars.all_changes(before.bars, ((deal, _), _, _) => {
+      (is_partner or not before.deals.has(deal)) and not before.is_barred(tx.user_id, deal)
+    })
+
+    tx.guard_rule(
+      "only a partner who can see a deal changes its bars, once it's open",
+      may_set_bars,
+    )
   }
 }

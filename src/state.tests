@@ -7,11 +7,14 @@ fn cap(ids: [PositionId]) -> Clause {
   Clause { title: "Cap", positions: ids.map(id => Position { id, grade: :acceptable }) }
 }
 
+fn bar() -> Bar { Bar { set_by: "pat", set_at: Moment.epoch() } }
+
 fn starting_state() -> State {
   var state = State {}
   state.clauses.put("cap", cap(["low", "high"]))
   state.deals.put("open", samples.deal(["ours cap=a"]))
   state.deals.put("closed", samples.deal(["ours cap=a"], :abandoned))
+  state.bars.put(("open", "kim"), bar())
   state
 }
 
@@ -41,4 +44,19 @@ test "a closed deal stays as it is until a partner resumes it" {
   expect not is_allowed("lee", :lawyer, state => state.deals.put("closed", resumed))
   expect not is_allowed("pat", :partner, state => state.deals.put("closed", rewritten))
   expect not is_allowed("pat", :partner, state => state.deals.remove("closed"))
+}
+
+test "nobody changes a deal that they're barred from" {
+  expect is_allowed("pat", :partner, state => state.deals.put("open", samples.deal([])))
+  expect not is_allowed("kim", :partner, state => state.deals.put("open", samples.deal([])))
+}
+
+test "only a partner who can see a deal changes its bars, once it's open" {
+  expect is_allowed("pat", :partner, state => state.bars.remove(("open", "kim")))
+  expect not is_allowed("kim", :partner, state => state.bars.remove(("open", "kim")))
+  expect not is_allowed("lee", :lawyer, state => state.bars.put(("open", "pat"), bar()))
+  expect is_allowed("lee", :lawyer, state => {
+    state.deals.put("new", samples.deal([]))
+    state.bars.put(("new", "pat"), bar())
+  })
 }

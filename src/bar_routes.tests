@@ -1,0 +1,70 @@
+import tasks
+import server/scenarios { kill, start }
+import ./firm { hire, open_deal, post_draft, with_firm }
+
+with scenarios
+
+test "a barred lawyer can't read or change a deal until the bar is lifted" {
+  with_firm(root => {
+    lee = hire(root, "lee")
+    id = open_deal(lee.client, "Hosting")
+    expect root.put("/deals/{id}/bars/{lee.id}", "").status() == 204
+    kill()
+    start([])
+
+    expect root.get("/deals/{id}/bars").text_at("bars.0.member") == lee.id
+    expect lee.client.get("/deals/{id}").body == lee.client.get("/deals/other").body
+    expect lee.client.get("/deals").int_at("deals.size") == 0
+    expect post_draft(lee.client, id, 1, "ours cap=a").status() == 404
+
+    expect root.delete("/deals/{id}/bars/{lee.id}").status() == 204
+    expect post_draft(lee.client, id, 1, "ours cap=a").status() == 201
+  })
+}
+
+test "a bar binds a partner too, and only another partner can lift it" {
+  with_firm(root => {
+    (pat, lee) = (hire(root, "pat", "partner"), hire(root, "lee"))
+    id = open_deal(root, "Hosting")
+    expect lee.client.put("/deals/{id}/bars/{pat.id}", "").status() == 403
+    expect pat.client.put("/deals/{id}/bars/{pat.id}", "").text_at("error") == "own_bar"
+
+    _ = root.put("/deals/{id}/bars/{pat.id}", "")
+    expect pat.client.delete("/deals/{id}/bars/{pat.id}").status() == 404
+    expect lee.client.delete("/deals/{id}/bars/{pat.id}").status() == 403
+  })
+}
+
+test "a deal can be barred from its start, and a mistyped member opens no deal" {
+  with_firm(root => {
+    (lee, kim) = (hire(root, "lee"), hire(root, "kim"))
+    form = json.object().put("name", "Hosting").put("kind", "saas").put("counterparty", "Acme")
+    expect lee.client.post("/deals", form.put("barred", [kim.id, "kim"]).finish()).status() == 400
+    expect lee.client.post("/deals", form.put("barred", [kim.id]).finish()).status() == 201
+    expect root.get("/deals").int_at("deals.size") == 1
+    expect kim.client.get("/deals").int_at("deals.size") == 0
+  })
+}
+
+test "repeating an old write doesn't show a barred lawyer the deal" {
+  with_firm(root => {
+    lee = hire(root, "lee")
+    id = open_deal(root, "Hosting")
+    keyed = lee.client.with_header("idempotency-key", "k")
+    expect post_draft(keyed, id, 1, "ours cap=a").contains("Hosting")
+    _ = root.put("/deals/{id}/bars/{lee.id}", "")
+    expect not post_draft(keyed, id, 1, "ours cap=a").contains("Hosting")
+  })
+}
+
+test "two partners who bar each other at once don't both lose the deal" {
+  with_firm(root => {
+    partners = [hire(root, "pat", "partner"), hire(root, "sam", "partner")]
+    id = open_deal(root, "Hosting")
+    statuses = simulate(only: [], () => tasks.map_index(2, i => {
+      partners[i].client.put("/deals/{id}/bars/{partners[1 - i].id}", "").status()
+    }))
+
+    expect statuses.sorted() == [204, 404]
+  })
+}
