@@ -71,3 +71,19 @@ pub fn post_draft(lawyer: TestClient, deal: Str, number: Int, line: Str) -> Repl
   form = json.object().put("number", number).put("side", draft.side.name)
   lawyer.post("/deals/{deal}/drafts", form.put("positions", draft.positions).finish())
 }
+
+// Opens a deal and posts its drafts. `ending` may be "sign" or "abandon". Returns the deal's id.
+pub fn negotiate(
+  lawyer: TestClient,
+  lines: [Str],
+  ending: Str? = none,
+  kind: Str = "saas",
+) -> Text {
+  id = open_deal(lawyer, "Hosting", kind)
+  for at, line in lines { expect post_draft(lawyer, id, at + 1, line).status() == 201 }
+  if ending is some(action) {
+    expect lawyer.post("/deals/{id}/{action}", "").status() == 200
+  }
+
+  id
+}

@@ -14,6 +14,7 @@ import ./bar_routes
 import ./clause_routes
 import ./deal_routes
 import ./draft_routes
+import ./history_routes
 import ./roles { Role }
 import ./state { database }
 
@@ -23,6 +24,7 @@ fn add_routes(edit router: http.Router<Text>) {
   deal_routes.add_routes(edit router)
   draft_routes.add_routes(edit router)
   bar_routes.add_routes(edit router)
+  history_routes.add_routes(edit router)
   router.health("/healthz", () => true)
 }
 

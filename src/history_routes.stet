@@ -1,0 +1,82 @@
+// The route that tells one deal's story: its moves on each clause, and what was swapped.
+import json { Json }
+import server/http { Request, SignedIn }
+import server/verbs { Verbs }
+import ./deal_routes { Summary, summary }
+import ./deals { Deal, Outcome }
+import ./drafts { Side, standing }
+import ./moves { Kind, Move, kind_of, moves_on }
+import ./playbook { Clause }
+import ./state { database }
+import ./swaps { Swap, swaps_in }
+
+pub fn add_routes(edit router: http.Router<Text>) { router.read("GET /deals/:deal/history", show) }
+
+pub data MoveView {
+  draft: Int,
+  round: Int,
+  side: Side,
+  kind: Kind,
+  from: Text?,
+  to: Text,
+  settles: Bool,
+}
+
+MoveView is Json { writes_null = true }
+
+pub fn move_view(clause: Clause, move: Move) -> MoveView {
+  MoveView {
+    draft: move.draft,
+    round: move.round,
+    side: move.side,
+    kind: kind_of(clause, move.before, move.side, move.position),
+    from: move.before.of_side(move.side),
+    to: move.position,
+    settles: move.after().is_settled(),
+  }
+}
+
+pub table outcome_name(outcome: Outcome) -> Str {
+  :agreed(_)  => "agreed"
+  :unfinished => "unfinished"
+  :abandoned  => "abandoned"
+}
+
+data ClauseHistory {
+  clause: Text,
+  ours: Text?,
+  theirs: Text?,
+  is_settled: Bool,
+  outcome: Text,
+  moves: List<MoveView>,
+}
+
+ClauseHistory is Json { writes_null = true }
+
+fn clause_history(deal: Deal, id: Str, clause: Clause) -> ClauseHistory {
+  today = standing(deal.drafts, id)
+  ClauseHistory {
+    clause: id,
+    ours: today.ours,
+    theirs: today.theirs,
+    is_settled: today.is_settled(),
+    outcome: outcome_name(deal.outcome(id)),
+    moves: moves_on(deal.drafts, id).map(move => move_view(clause, move)),
+  }
+}
+
+data History is Json { deal: Summary, clauses: List<ClauseHistory>, swaps: List<Swap> }
+
+fn show(caller: SignedIn<Text>, request: Request, deal: Str) -> History {
+  database.read(request, state => {
+    (found, playbook) = (state.deal(caller, deal), state.playbook())
+    History {
+      deal: summary(deal, found),
+      clauses: found.clause_ids().map(id => {
+        clause = playbook.get(id) else panic("the playbook keeps every clause that a draft names")
+        clause_history(found, id, clause)
+      }),
+      swaps: swaps_in(found.drafts, playbook),
+    }
+  })
+}
