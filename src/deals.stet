@@ -41,6 +41,10 @@ pub fn Deal.clause_ids(self) -> List<Text> {
   last.positions.map((id, _) => "{id}").sorted()
 }
 
+pub fn Deal.has_raised(self, clause: Str) -> Bool {
+  @drafts.any(draft => draft.positions.has(clause))
+}
+
 // The poster says which number the draft is, so two people who post the same one can't both add it.
 pub fn Deal.add_draft(edit self, number: Int, draft: Draft, playbook: Playbook) {
   claim if succeeds { old @status is :open and number == (old @drafts).size + 1 }
