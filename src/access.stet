@@ -19,18 +19,30 @@ fn State.visible_deal(self, member: Str, id: Str) -> Deal {
 
 pub fn State.deal(self, viewer: SignedIn<Text>, id: Str) -> Deal {
   claim succeeds == (@deals.has(id) and not @is_barred(viewer.id, id))
+  claim if succeeds { identical(@deals.row(id), some(result)) }
 
   @visible_deal(viewer.id, id)
 }
 
-// Up to `limit` deals, newest first, that are older than the deal `before`.
-pub fn State.deal_ids(self, viewer: SignedIn<Text>, before: Text?, limit: Int) -> List<Text> {
-  claim every id in result { not @is_barred(viewer.id, id) }
+// Every deal that a member isn't barred from, once each, with its id.
+pub spec fn State.seen_by(self, member: Str) -> [(Text, Deal)] {
+  @deals.entries().filter(((id, _)) => @bars.row((id, member)) is none)
+}
 
+// The deals that lists and reports cover, oldest first. Those fetch one at a time, since a firm's
+// whole history may not fit in one request's memory.
+pub fn State.visible_ids(self, viewer: SignedIn<Text>) -> List<Text> {
+  claim result == @seen_by(viewer.id).map(((id, _)) => id)
+
+  spec rows = @deals.entries()
   var ids = List<Text>()
-  for row in @deals.all().before(before).reversed() {
-    if ids.size >= limit { break }
-    if not @is_barred(viewer.id, row.key()) { ids.push(row.key()) }
+  for done, id in @deals.all().keys() {
+    invariant ids == rows[..done]
+      .filter(((key, _)) => @bars.row((key, viewer.id)) is none)
+      .map(((key, _)) => key)
+
+    prove rows[done].0 == id
+    if not @is_barred(viewer.id, id) { ids.push(id) }
   }
 
   ids

@@ -38,7 +38,9 @@ DealList is Json { writes_null = true }
 
 fn list(caller: SignedIn<Text>, request: Request, wanted: Wanted) -> DealList {
   database.read(request, state => {
-    ids = state.deal_ids(caller, wanted.before, wanted.limit + 1)
+    ids = state.visible_ids(caller)
+      .filter(id => wanted.before is not some(cursor) or id < cursor)
+      .reversed()
     DealList {
       deals: ids.first_items(wanted.limit).map(id => summary(id, state.deal(caller, id))),
       next: if ids.size > wanted.limit { ids[wanted.limit - 1] } else { none },

@@ -15,6 +15,7 @@ import ./clause_routes
 import ./deal_routes
 import ./draft_routes
 import ./history_routes
+import ./outcome_routes
 import ./roles { Role }
 import ./state { database }
 
@@ -25,6 +26,7 @@ fn add_routes(edit router: http.Router<Text>) {
   draft_routes.add_routes(edit router)
   bar_routes.add_routes(edit router)
   history_routes.add_routes(edit router)
+  outcome_routes.add_routes(edit router)
   router.health("/healthz", () => true)
 }
 

@@ -1,0 +1,37 @@
+import server/scenarios
+import ./firm { hire, negotiate, with_firm }
+
+with scenarios
+
+test "a partner gets typical outcomes and rounds for similar deals" {
+  with_firm(root => {
+    _ = negotiate(root, ["ours cap=a", "theirs cap=d", "ours cap=b", "theirs cap=b"], "sign")
+    _ = negotiate(root, ["ours cap=a", "theirs cap=a"], "abandon")
+    _ = negotiate(root, ["ours cap=a", "theirs cap=a"], "sign", kind: "nda")
+
+    saas = root.get("/clauses/cap/outcomes?kind=saas")
+    expect saas.json_at("similar") == `{"kind":"saas"}`
+    expect saas.int_at("totals.deals") == 2 and saas.json_at("totals.typical") == `["b"]`
+    expect saas.json_at("rounds_to_sign") == `{"fewest":2,"median":2,"most":2}`
+    expect saas.int_at("our_openings.0.held") == 0
+
+    expect root.get("/clauses/cap/outcomes").int_at("our_openings.0.held") == 1
+    expect root.get("/clauses/cap/outcomes?min_value=101").json_at("rounds_to_sign") == "null"
+    expect root.get("/clauses/tax/outcomes").status() == 404
+    expect hire(root, "lee").client.get("/clauses/cap/outcomes").status() == 403
+  })
+}
+
+test "a deal leaves a partner's totals while they're barred from it" {
+  with_firm(root => {
+    pat = hire(root, "pat", "partner")
+    without = pat.client.get("/clauses/cap/outcomes").body
+    id = negotiate(root, ["ours cap=a", "theirs cap=a"], "sign")
+    _ = root.put("/deals/{id}/bars/{pat.id}", "")
+    expect pat.client.get("/clauses/cap/outcomes").body == without
+    expect root.get("/clauses/cap/outcomes").int_at("totals.agreed") == 1
+
+    _ = root.delete("/deals/{id}/bars/{pat.id}")
+    expect pat.client.get("/clauses/cap/outcomes").int_at("totals.agreed") == 1
+  })
+}

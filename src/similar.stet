@@ -1,0 +1,28 @@
+// Which deals a report covers.
+import json { Json }
+import unicode
+import server/http
+import ./deals { Details, Value }
+import ./playbook { Slug, Title }
+
+// A deal is similar if it passes each filter that's given. Reports repeat these, so that a caller
+// can see when a misspelled one was ignored.
+pub data Similar {
+  kind: Slug? = none,
+  counterparty: Title? = none,
+  min_value: Value? = none,
+  max_value: Value? = none,
+}
+
+pub Similar is http.Query
+pub Similar is Json
+
+pub fn Similar.includes(self, deal: Details) -> Bool {
+  if @kind is some(kind) and deal.kind != kind { return false }
+  if @counterparty is some(name) and unicode.name_key(name) != unicode.name_key(deal.counterparty) {
+    return false
+  }
+
+  value = deal.value else return @min_value is none and @max_value is none
+  (@min_value else value) <= value <= (@max_value else value)
+}
