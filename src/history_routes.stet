@@ -22,7 +22,7 @@ pub data MoveView {
   settles: Bool,
 }
 
-MoveView is Json { writes_null = true }
+pub MoveView is Json { writes_null = true }
 
 pub fn move_view(clause: Clause, move: Move) -> MoveView {
   MoveView {
@@ -36,7 +36,7 @@ pub fn move_view(clause: Clause, move: Move) -> MoveView {
   }
 }
 
-pub table outcome_name(outcome: Outcome) -> Str {
+table outcome_name(outcome: Outcome) -> Str {
   :agreed(_)  => "agreed"
   :unfinished => "unfinished"
   :abandoned  => "abandoned"

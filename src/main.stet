@@ -16,6 +16,7 @@ import ./deal_routes
 import ./draft_routes
 import ./history_routes
 import ./outcome_routes
+import ./precedent_routes
 import ./roles { Role }
 import ./state { database }
 
@@ -27,6 +28,7 @@ fn add_routes(edit router: http.Router<Text>) {
   bar_routes.add_routes(edit router)
   history_routes.add_routes(edit router)
   outcome_routes.add_routes(edit router)
+  precedent_routes.add_routes(edit router)
   router.health("/healthz", () => true)
 }
 
