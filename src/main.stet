@@ -19,6 +19,7 @@ import ./outcome_routes
 import ./precedent_routes
 import ./roles { Role }
 import ./state { database }
+import ./trade_routes
 
 fn add_routes(edit router: http.Router<Text>) {
   accounts.add_routes(edit router)
@@ -29,6 +30,7 @@ fn add_routes(edit router: http.Router<Text>) {
   history_routes.add_routes(edit router)
   outcome_routes.add_routes(edit router)
   precedent_routes.add_routes(edit router)
+  trade_routes.add_routes(edit router)
   router.health("/healthz", () => true)
 }
 

@@ -1,0 +1,30 @@
+import server/scenarios
+import ./firm { hire, negotiate, with_firm }
+
+with scenarios
+
+test "a lawyer sees what was traded in the deals that they may see" {
+  with_firm(root => {
+    lee = hire(root, "lee")
+    id = negotiate(
+      root,
+      [
+        "ours cap=a law=a audit=a",
+        "theirs cap=d law=d audit=d",
+        "ours cap=d law=a audit=a",
+        "theirs cap=d law=a audit=a",
+      ],
+      "sign",
+    )
+
+    expect lee.client.get("/trades").int_at("trades.size") == 2
+    expect lee.client.get("/trades?limit=1").int_at("trades.size") == 1
+    expect lee.client.get("/trades?kind=saas&clause=law").json_at("trades")
+      == `[{"we_conceded":"cap","they_conceded":"law","deals":1,"signed":1}]`
+    expect lee.client.get("/trades?kind=nda").int_at("deals") == 0
+    expect lee.client.get("/trades?clause=tax").status() == 404
+
+    _ = root.put("/deals/{id}/bars/{lee.id}", "")
+    expect lee.client.get("/trades").body == `{"similar":{},"deals":0,"trades":[]}`
+  })
+}
