@@ -28,10 +28,14 @@ fn add_routes(edit router: http.Router<Text>) {
   draft_routes.add_routes(edit router)
   bar_routes.add_routes(edit router)
   history_routes.add_routes(edit router)
-  outcome_routes.add_routes(edit router)
-  precedent_routes.add_routes(edit router)
-  trade_routes.add_routes(edit router)
   router.health("/healthz", () => true)
+
+  // These read every deal, so they may run past the usual CPU limit, behind other requests.
+  router.with(http.Options { slow: :finish }, group => {
+    outcome_routes.add_routes(edit group)
+    precedent_routes.add_routes(edit group)
+    trade_routes.add_routes(edit group)
+  })
 }
 
 fn sign_in(request: http.SignInRequest) -> auth.SignIn<Text> {
