@@ -22,3 +22,25 @@ SPEC.md is a brief, so these were decided here. The owner may want another answe
 5. Only a partner changes the firm's list of positions, or who is barred from an existing deal.
 6. A draft that I was told is saved is never lost or recorded twice, and a closed deal's drafts
    don't change.
+
+## Other rules
+- Every member sees and may work on every deal that they aren't barred from. A bar binds partners
+  and admins too, and a barred deal gets 404.
+- Nobody can bar themselves, so a deal is never barred to everyone.
+- A clause's id, a position's id and a deal's kind are 1 to 40 lower-case letters, digits or hyphens.
+- A clause's positions can be added to, reworded and reordered, but no position or clause is removed.
+- A draft may raise a new clause, but has to state every clause of the draft before it. To record a
+  clause that's struck out, give it a position for that.
+- A deal that never raised a clause isn't in that clause's totals.
+- A deal can be signed at a position that's graded unacceptable.
+- Deals aren't deleted, and a closed deal's details can still be corrected.
+- Counterparties are compared ignoring case and outer spaces. A deal with no value is outside every
+  range of values.
+- Rounds needed come only from agreed deals. They run from the round that raised the clause to the
+  one that settled it for the last time, and for a precedent, from the draft after today's position.
+- If several positions tie as the most agreed, all of them are typical.
+- An opening held if the deal was signed at it, even if the side left it in between.
+- A precedent is any other deal, open ones included, in which both sides stood as they do today. It's
+  followed from the first time that they did.
+- A swap takes concessions on two different clauses, which still stood at the end of each side's turn.
+  A pair counts once for each deal, whether or not it was later reopened.

@@ -1,3 +1,97 @@
 # Where Negotiations End Up
 
-An HTTP service for one law firm, which totals the moves made on contract clauses across drafts.
+An HTTP service for one law firm. For each draft of a contract, a lawyer posts where every clause
+stands on the firm's ranked list of positions. The service reconstructs the moves, and shows which
+openings hold, which concessions are traded together, and how other deals went on from today's position.
+
+## Running it
+
+    stet build
+    ADMIN_NAME=root ADMIN_PASSWORD='a long password' tmp/main
+
+It listens on `HOST` and `PORT` (127.0.0.1:8080), and keeps its data in the folder `DATA` (data/).
+In another shell:
+
+    URL=http://127.0.0.1:8080
+    field() { python3 -c "import json, sys; print(json.load(sys.stdin)['$1'])"; }
+    TOKEN=$(curl -s $URL/login --json '{"name": "root", "password": "a long password"}' | field token)
+    api() { curl -s -w '\n' -H "Authorization: Bearer $TOKEN" "$URL$@"; }
+
+    api /clauses/cap -X PUT --json '{"title": "Liability cap", "positions": [
+      {"id": "1x", "grade": "preferred", "wording": "One year of fees"},
+      {"id": "2x", "grade": "acceptable"}, {"id": "uncapped", "grade": "unacceptable"}]}'
+    DEAL=$(api /deals --json '{"name": "Hosting", "kind": "saas", "counterparty": "Acme"}' | field id)
+    api /deals/$DEAL/drafts --json '{"number": 1, "side": "ours", "positions": {"cap": "1x"}}'
+    api /deals/$DEAL/drafts --json '{"number": 2, "side": "theirs", "positions": {"cap": "2x"}}'
+    api /deals/$DEAL/drafts --json '{"number": 3, "side": "ours", "positions": {"cap": "2x"}}'
+    api /deals/$DEAL/sign -X POST
+    api /deals/$DEAL/history
+    api '/clauses/cap/outcomes?kind=saas'
+
+## Routes
+
+Bodies are JSON, and an error is `{"error", "message"}`, often with a `field`. The roles are
+`lawyer`, `partner` and `admin`, and each may do all that the ones before it may.
+
+| Route | Who | What it does |
+|-|-|-|
+| `POST /members` `{name}` | admin | Invites a lawyer, and returns a `code` to hand over |
+| `POST /members/:member/invitation` | admin | Clears a lost password, and returns a new `code` |
+| `PUT /members/:member` `{role, is_disabled}` | admin | Promotes, demotes or dismisses someone else |
+| `POST /join` `{code, password}` | anyone | Accepts an invitation |
+| `POST /login` `{name, password}` | anyone | Returns a bearer `token` |
+| `POST /logout`, `PUT /me/password` `{old_password, password}` | lawyer | Ends the session, or changes the password |
+| `GET /members`, `GET /clauses`, `GET /clauses/:clause` | lawyer | The firm's people, and its playbook |
+| `PUT /clauses/:clause` `{title, positions}` | partner | Saves a clause's ranked list, best first |
+| `POST /deals` `{name, kind, counterparty, value?, barred?}` | lawyer | Opens a deal. `barred` lists members' ids |
+| `GET /deals?limit&before` | lawyer | Lists deals, newest first. Pass a page's `next` as `before` |
+| `GET /deals/:deal`, `PUT /deals/:deal` | lawyer | Shows or corrects a deal's details |
+| `POST /deals/:deal/drafts` `{number, side, positions}` | lawyer | Records the next draft, from `ours` or `theirs` |
+| `GET /deals/:deal/drafts`, `DELETE /deals/:deal/drafts/:number` | lawyer | Lists the drafts, or withdraws the last |
+| `POST /deals/:deal/sign`, `POST /deals/:deal/abandon` | lawyer | Closes a deal |
+| `POST /deals/:deal/resume` | partner | Opens it again |
+| `GET /deals/:deal/bars`, `PUT` or `DELETE /deals/:deal/bars/:member` | partner | Lists, sets or lifts bars |
+| `GET /deals/:deal/history` | lawyer | Each clause's moves, and each round's swaps |
+| `GET /deals/:deal/clauses/:clause/precedents` | lawyer | How other deals went on from the same two positions, with the newest 20 move by move |
+| `GET /clauses/:clause/outcomes` | partner | Typical outcomes, rounds needed, and how often each opening `held` |
+| `GET /trades?clause&limit` | lawyer | The pairs of concessions that were swapped, commonest first |
+| `GET /healthz` | anyone | Whether the server is up |
+
+Precedents, outcomes and trades take `kind`, `counterparty`, `min_value` and `max_value`, to cover only
+similar deals. They count each deal as `agreed`, `unfinished` or `abandoned`, or for a trade, say
+how many were `signed`.
+
+| A move is | When a side |
+|-|-|
+| `offer` | States its first position |
+| `acceptance` | Takes the other side's position, without giving ground |
+| `concession` | Gives ground, which for us is down the list, and for them is up it |
+| `hardening` | Asks for more on a disputed clause |
+| `reopening` | Leaves a settled position, in either direction |
+
+A clause has up to 50 positions, a draft up to 200 clauses, and a deal up to 200 drafts. Reports read
+every deal. Over 20,000 deals of 10 drafts and 30 clauses, each took 0.2 to 0.8 s, and the server's
+memory peaked at 750 MB.
+
+## What's proved, and what isn't
+
+**Proved,** for calls that return, taking the store library's word for its tables:
+- A clause is settled exactly when both sides' latest positions match.
+- A deal's outcome on a clause is agreement exactly when the deal is signed and the clause is settled.
+- In the outcomes report, `totals.deals` is exactly the number of similar deals that raised the clause
+  and that the caller isn't barred from, and `totals.agreed` is those of them that were agreed.
+  Which deals are similar is only tested.
+- The lookup that gives routes a deal refuses a barred member, and the list that reports walk has
+  just the deals that the member isn't barred from. That each route passes them its caller is only tested.
+- No route changes a deal for someone who's barred from it.
+- Adding a draft only succeeds on an open deal and with the next number, and keeps the earlier drafts.
+
+**Checked at every change,** and tested: only a partner changes the playbook or an existing deal's
+bars, no position is dropped, and a closed deal's drafts stay as they are.
+
+**Only tested:** the kinds of move, swaps, rounds, counts by position, openings, precedents and trades,
+with the reports' main counts compared against a plain model; roles and sign-in; that a barred member
+can't tell that the deal exists; and that drafts survive races, crashes and a failing disk.
+
+An admin issues invitation codes, so could sign in as a lawyer or partner, or invent one. Bars don't
+hold against an admin who does that, or anyone who can read the data folder.
