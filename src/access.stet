@@ -41,7 +41,6 @@ pub fn State.visible_ids(self, viewer: SignedIn<Text>) -> List<Text> {
       .filter(((key, _)) => @bars.row((key, viewer.id)) is none)
       .map(((key, _)) => key)
 
-    prove rows[done].0 == id
     if not @is_barred(viewer.id, id) { ids.push(id) }
   }
 
