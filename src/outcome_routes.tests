@@ -35,3 +35,25 @@ test "a deal leaves a partner's totals while they're barred from it" {
     expect pat.client.get("/clauses/cap/outcomes").int_at("totals.agreed") == 1
   })
 }
+
+test "each side's openings are its own" {
+  with_firm(root => {
+    _ = negotiate(root, ["ours cap=a", "theirs cap=d", "ours cap=d"], "sign")
+
+    report = root.get("/clauses/cap/outcomes")
+    expect report.text_at("our_openings.0.position") == "a"
+    expect report.int_at("our_openings.0.held") == 0
+    expect report.text_at("their_openings.0.position") == "d"
+    expect report.int_at("their_openings.0.held") == 1
+  })
+}
+
+test "a deal can take more rounds to sign than one of its clauses took to settle" {
+  with_firm(root => {
+    _ = negotiate(root, ["ours cap=a law=a", "theirs cap=a law=d", "ours cap=a law=d"], "sign")
+
+    report = root.get("/clauses/cap/outcomes")
+    expect report.json_at("totals.rounds_to_settle") == `{"fewest":1,"median":1,"most":1}`
+    expect report.json_at("rounds_to_sign") == `{"fewest":2,"median":2,"most":2}`
+  })
+}

@@ -51,3 +51,14 @@ test "an opening holds only if it's what was signed" {
   expect rows.map(row => "{row.position}: {row.held} of {row.totals.deals}")
     == ["a: 1 of 3", "a: 1 of 1", "c: 1 of 1"]
 }
+
+fn median_of(rounds_needed: [Int]) -> F64? {
+  agreed = cap_cases([held_at_once()])[0]
+  cases = rounds_needed.map(rounds_to_settle => Case { ..agreed, rounds_to_settle })
+  tally(cases, four_positions()).rounds_to_settle?.median
+}
+
+test "one long negotiation doesn't pull the median" {
+  expect median_of([9, 1, 2]) == 2.0
+  expect median_of([2, 9, 1, 3]) == 2.5
+}

@@ -28,3 +28,21 @@ test "a lawyer sees what was traded in the deals that they may see" {
     expect lee.client.get("/trades").body == `{"similar":{},"deals":0,"trades":[]}`
   })
 }
+
+test "a clause's trades are those in which either side conceded it, and the limit comes after" {
+  with_firm(root => {
+    (we_open, they_open) = ("ours cap=a law=a audit=a", "theirs cap=d law=d audit=d")
+    for (we_answer, they_answer) in [
+      ("ours cap=b law=a audit=a", "theirs cap=d law=c audit=d"),
+      ("ours cap=a law=b audit=a", "theirs cap=c law=d audit=d"),
+      ("ours cap=a law=a audit=b", "theirs cap=d law=c audit=d"),
+    ] {
+      _ = negotiate(root, [we_open, they_open, we_answer, they_answer])
+    }
+
+    cap_for_law = `{"we_conceded":"cap","they_conceded":"law","deals":1,"signed":0}`
+    law_for_cap = `{"we_conceded":"law","they_conceded":"cap","deals":1,"signed":0}`
+    expect root.get("/trades?clause=cap").json_at("trades") == "[{cap_for_law},{law_for_cap}]"
+    expect root.get("/trades?clause=cap&limit=1").json_at("trades") == "[{cap_for_law}]"
+  })
+}
