@@ -56,10 +56,13 @@ pub fn State.bars_on(self, viewer: SignedIn<Text>, deal: Str) -> List<(Text, Bar
 // ## Changing
 
 // Returns the new deal's id. Ids sort by time, and have no counter that would reveal other deals.
-pub fn State.add_deal(edit self, tx: Tx, details: Details) -> Text {
+pub fn State.add_deal(edit self, tx: Tx, details: Details, barred: [Text]) -> Text {
   id = "{uuid.v7(tx.now, Random.bytes(16))}"
   if @is_barred(tx.user_id, id) { panic("a new id has no bars") }
   @deals.insert(id, Deal(details))
+
+  // No stored reply shows this deal, and withholding theirs would tell them that it exists.
+  for member in barred { @insert_bar(tx, id, member) }
   id
 }
 
@@ -73,6 +76,13 @@ pub fn State.change_deal<E>(edit self, tx: Tx, id: Str, change: fn(edit Deal) fa
 
 pub fn State.add_bar(edit self, edit tx: Tx, deal: Str, member: Str) {
   _ = @visible_deal(tx.user_id, deal)
+
+  // A repeat of one of their earlier writes would otherwise get its stored reply.
+  if not @is_barred(member, deal) { tx.withhold_stored_responses(member) }
+  @insert_bar(tx, deal, member)
+}
+
+fn State.insert_bar(edit self, tx: Tx, deal: Str, member: Str) {
   if tx.members.get(member) is none {
     fail error.bad_request("There's no such member.", code: "unknown_member")
   }
@@ -84,9 +94,6 @@ pub fn State.add_bar(edit self, edit tx: Tx, deal: Str, member: Str) {
 
   if @is_barred(member, deal) { return }
   @bars.insert((deal, member), Bar { set_by: tx.user_id, set_at: tx.now })
-
-  // A repeat of one of their earlier writes would otherwise get its stored reply.
-  tx.withhold_stored_responses(member)
 }
 
 pub fn State.lift_bar(edit self, tx: Tx, deal: Str, member: Str) {

@@ -57,6 +57,19 @@ test "repeating an old write doesn't show a barred lawyer the deal" {
   })
 }
 
+test "repeating an old write doesn't tell a lawyer that a new deal was barred to them" {
+  with_firm(root => {
+    lee = hire(root, "lee")
+    id = open_deal(root, "Hosting")
+    keyed = lee.client.with_header("idempotency-key", "k")
+    first = post_draft(keyed, id, 1, "ours cap=a")
+
+    form = json.object().put("name", "Merger").put("kind", "saas").put("counterparty", "Acme")
+    expect root.post("/deals", form.put("barred", [lee.id]).finish()).status() == 201
+    expect post_draft(keyed, id, 1, "ours cap=a").body == first.body
+  })
+}
+
 test "two partners who bar each other at once don't both lose the deal" {
   with_firm(root => {
     partners = [hire(root, "pat", "partner"), hire(root, "sam", "partner")]

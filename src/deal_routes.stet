@@ -53,8 +53,7 @@ data NewDeal is Json { details: format.Flat<Details>, barred: List<Text> = [] }
 
 fn open(caller: SignedIn<Text>, request: Request, form: NewDeal) -> Response {
   database.write(request, caller, (state, tx) => {
-    id = state.add_deal(tx, form.details.value)
-    for member in form.barred { state.add_bar(edit tx, id, member) }
+    id = state.add_deal(tx, form.details.value, form.barred)
     http.json_of(201, summary(id, Deal(form.details.value)))
   })
 }
