@@ -1,194 +1,312 @@
-// Checks the server's reports against a plain model, which calls none of the server's code.
-import random
-import server/scenarios { TestClient }
-import ./firm { hire, negotiate, with_firm }
+// A plain model of what the server should reply, written from README.md and NOTES.md. It calls none
+// of the server's code. model_scenes.tests compares the two.
+import json { Json }
 
-// The model has two clauses, and a position is its rank.
-const clause_ids: [Str] = ["cap", "law"]
-const position_ids: [Str] = ["a", "b", "c"]
+pub const clause_ids: List<Text> = ["audit", "cap", "law"]
 
-type Rank = Int where 0 <= it <= 2
-data Paper { is_ours: Bool, ranks: [Rank; 2] }
-type Ending = goes_on | walks_away | they_sign
+pub data Paper { side: Text, positions: Map<Text, Text> }
 
-// Well under the limit on a deal's drafts, which deals.tests covers.
-type Papers = List<Paper> where it.size <= 12
-
-data Story { papers: Papers, ending: Ending, is_barred: Bool }
-
-// Before they sign, we send a draft and they copy it.
-fn Story.all_papers(self) -> List<Paper> {
-  if @ending is not :they_sign { return @papers }
-  ranks = @papers.last()?.ranks else [1, 1]
-  @papers + [Paper { is_ours: true, ranks }, Paper { is_ours: false, ranks }]
+pub data Matter {
+  id: Text,
+  kind: Text,
+  counterparty: Text,
+  value: Int?,
+  status: Text = "open",
+  papers: List<Paper> = [],
 }
 
-fn play(lawyer: TestClient, story: Story) -> Text {
-  lines = story.all_papers().map(paper => {
-    side = if paper.is_ours { "ours" } else { "theirs" }
-    "{side} cap={position_ids[paper.ranks[0]]} law={position_ids[paper.ranks[1]]}"
-  })
+// Each clause's positions, best first.
+pub type Rankings = Map<Text, List<Text>>
 
-  ending: Str? = match story.ending {
-    :goes_on => none
-    :walks_away => "abandon"
-    :they_sign => "sign"
-  }
+// ## One deal
 
-  negotiate(lawyer, lines.map(line => line[..]), ending)
+pub fn last_word(papers: [Paper], side: Str, clause: Str) -> Text? {
+  papers.last_where(paper => paper.side == side)?.positions.get(clause)
 }
 
-fn last_word(papers: [Paper], is_ours: Bool, clause: Int) -> Int? {
-  paper = try papers.last_where(one => one.is_ours == is_ours)
-  paper.ranks[clause]
+fn stands(papers: [Paper], clause: Str) -> (Text?, Text?) {
+  (last_word(papers, "ours", clause), last_word(papers, "theirs", clause))
 }
 
-fn stands(papers: [Paper], clause: Int) -> (Int?, Int?) {
-  (last_word(papers, true, clause), last_word(papers, false, clause))
+pub fn is_settled(papers: [Paper], clause: Str) -> Bool {
+  stands(papers, clause) is (some(ours), some(theirs)) and ours == theirs
 }
 
-fn turn_of(papers: [Paper], at: Int) -> Int {
-  var turn = 0
-  for i in 0..at {
-    if papers[i].is_ours != papers[i + 1].is_ours { turn += 1 }
-  }
-
-  turn
+pub fn Matter.raised(self) -> List<Text> {
+  clause_ids.filter(clause => @papers.any(paper => paper.positions.has(clause)))
 }
 
-// The round from which the cap stood as it did at the end.
-fn final_round(papers: [Paper]) -> Int {
-  var at = papers.size - 1
-  while stands(papers[..at], 0) == stands(papers, 0) { at -= 1 }
-  turn_of(papers, at) / 2 + 1
+fn indexes(papers: [Paper]) -> List<Int> { List.filled_by(papers.size, at => at) }
+
+fn round_of(papers: [Paper], at: Int) -> Int {
+  indexes(papers[..at]).count(i => papers[i].side != papers[i + 1].side) / 2 + 1
 }
 
-// The rounds in which a side ended its turn worse off than it began it, on a disputed clause.
-fn conceding_rounds(papers: [Paper], is_ours: Bool, clause: Int) -> Set<Int> {
-  var found = Set<Int>(), start = 0
-  for end in 1..=papers.size {
-    if end < papers.size and papers[end].is_ours == papers[start].is_ours { continue }
-    if last_word(papers[..start], is_ours, clause) is some(was)
-        and papers[start].is_ours == is_ours {
-      now = papers[end - 1].ranks[clause]
-      is_disputed = last_word(papers[..start], not is_ours, clause) != was
-      if is_disputed and (if is_ours { now > was } else { now < was }) {
-        found.add(turn_of(papers, start) / 2)
-      }
+// The indexes of the papers that changed how the clause stood.
+fn changes(papers: [Paper], clause: Str) -> List<Int> {
+  indexes(papers).filter(at => stands(papers[..at], clause) != stands(papers[..at + 1], clause))
+}
+
+// Whether a side is worse off after `later` than after `earlier`, on a clause that was in dispute.
+fn concedes(earlier: [Paper], later: [Paper], side: Str, clause: Str, rankings: Rankings) -> Bool {
+  was = rankings[clause].find(last_word(earlier, side, clause) else return false) else panic("rank")
+  now = rankings[clause].find(last_word(later, side, clause) else return false) else panic("rank")
+  not is_settled(earlier, clause) and (if side == "ours" { now > was } else { now < was })
+}
+
+data Move { draft: Int, round: Int, side: Text, kind: Text, from: Text?, to: Text?, settles: Bool }
+Move is Json { writes_null = true }
+
+fn moves(papers: [Paper], clause: Str, rankings: Rankings) -> List<Move> {
+  changes(papers, clause).map(at => {
+    (earlier, later, side) = (papers[..at], papers[..at + 1], papers[at].side)
+    (from, settles) = (last_word(earlier, side, clause), is_settled(later, clause))
+    kind = match (is_settled(earlier, clause), concedes(earlier, later, side, clause, rankings)) {
+      (true, _) => "reopening"
+      (_, true) => "concession"
+      else => if settles { "acceptance" } else if from is none { "offer" } else { "hardening" }
     }
 
-    start = end
-  }
-
-  found
+    to = last_word(later, side, clause)
+    Move { draft: at + 1, round: round_of(papers, at), side, kind, from, to, settles }
+  })
 }
 
-fn expect_totals(reply: scenarios.Reply, stories: [Story]) {
-  expect reply.int_at("totals.deals") == stories.size
-  expect reply.int_at("totals.unfinished") == stories.count(story => story.ending is :goes_on)
-  expect reply.int_at("totals.abandoned") == stories.count(story => story.ending is :walks_away)
+fn conceded_in(papers: [Paper], round: Int, side: Str, rankings: Rankings) -> List<Text> {
+  turn = indexes(papers).filter(at => papers[at].side == side and round_of(papers, at) == round)
+  if turn.is_empty() { return [] }
+  (earlier, later) = (papers[..turn[0]], papers[..turn[0] + turn.size])
+  clause_ids.filter(clause => concedes(earlier, later, side, clause, rankings))
+}
 
-  var row = 0
-  for rank, id in position_ids {
-    count = stories.count(story => {
-      story.ending is :they_sign and last_word(story.all_papers(), true, 0) == rank
+data Swap is Json { round: Int, we_conceded: List<Text>, they_conceded: List<Text> }
+
+fn Swap.trades(self, given: Str, gained: Str) -> Bool {
+  given != gained and @we_conceded.has(given) and @they_conceded.has(gained)
+}
+
+fn swaps(papers: [Paper], rankings: Rankings) -> List<Swap> {
+  List
+    .filled_by(papers.size, at => Swap {
+      round: at + 1,
+      we_conceded: conceded_in(papers, at + 1, "ours", rankings),
+      they_conceded: conceded_in(papers, at + 1, "theirs", rankings),
+    })
+    .filter(swap => clause_ids.any(given => clause_ids.any(gained => swap.trades(given, gained))))
+}
+
+pub fn Matter.summary(self) -> json.RawJson {
+  json.object()
+    .put("id", @id)
+    .put("name", "Hosting")
+    .put("kind", @kind)
+    .put("counterparty", @counterparty)
+    .put("value", @value)
+    .put("status", @status)
+    .put("drafts", @papers.size)
+    .finish_raw()
+}
+
+table outcome_of(status: Str) -> Str {
+  "signed"    => "agreed"
+  "abandoned" => "abandoned"
+  else        => "unfinished"
+}
+
+pub fn history(matter: Matter, rankings: Rankings) -> Text {
+  clauses = matter.raised().map(clause => {
+    (ours, theirs) = stands(matter.papers, clause)
+    json.object()
+      .put("clause", clause)
+      .put("ours", ours)
+      .put("theirs", theirs)
+      .put("is_settled", is_settled(matter.papers, clause))
+      .text("outcome", outcome_of(matter.status))
+      .put("moves", moves(matter.papers, clause, rankings))
+      .finish_raw()
+  })
+
+  json.object()
+    .put("deal", matter.summary())
+    .put("clauses", clauses)
+    .put("swaps", swaps(matter.papers, rankings))
+    .finish()
+}
+
+// ## Many deals
+
+pub data Filter is Json {
+  kind: Text? = none,
+  counterparty: Text? = none,
+  min_value: Int? = none,
+  max_value: Int? = none,
+}
+
+fn Filter.passes(self, matter: Matter) -> Bool {
+  (@kind is none or @kind == matter.kind)
+    and (@counterparty is not some(name) or name.lower_ascii() == matter.counterparty.lower_ascii())
+    and (@min_value is not some(least) or (matter.value is some(value) and value >= least))
+    and (@max_value is not some(most) or (matter.value is some(value) and value <= most))
+}
+
+data Spread is Json { fewest: Int, median: F64, most: Int }
+
+fn spread(matters: [Matter], rounds: fn([Paper]) -> Int) -> Spread? {
+  counts = matters.filter(one => one.status == "signed").map(one => rounds(one.papers))
+  var middle = counts.sorted()
+  while middle.size > 2 { middle = copy middle[1..middle.size - 1] }
+  Spread {
+    fewest: try counts.min(),
+    median: F64(middle.sum()) / F64(middle.size),
+    most: try counts.max(),
+  }
+}
+
+// The rounds from the paper at `start` to the clause's last change, or 0 if that came earlier.
+fn rounds_from(start: Int, papers: [Paper], clause: Str) -> Int {
+  last = changes(papers, clause).last() else panic("the clause was raised")
+  if last < start { 0 } else { round_of(papers, last) - round_of(papers, start) + 1 }
+}
+
+fn signed_at(matters: [Matter], clause: Str, position: Str) -> Int {
+  matters.count(
+    one => one.status == "signed" and last_word(one.papers, "theirs", clause) == position
+  )
+}
+
+fn totals(
+  matters: [Matter],
+  clause: Str,
+  ranking: [Text],
+  rounds: fn([Paper]) -> Int,
+) -> json.RawJson {
+  agreed = ranking.filter(position => signed_at(matters, clause, position) > 0)
+  agreed_at = agreed.map(position => {
+    is_last = ranking.last() == position
+    grade = if ranking[0] == position {
+      "preferred"
+    } else if is_last {
+      "unacceptable"
+    } else {
+      "acceptable"
+    }
+
+    json.object()
+      .put("position", position)
+      .text("grade", grade)
+      .put("deals", signed_at(matters, clause, position))
+      .finish_raw()
+  })
+
+  typical = agreed.filter(position => {
+    ranking.all(other => signed_at(matters, clause, other) <= signed_at(matters, clause, position))
+  })
+
+  json.object()
+    .put("deals", matters.size)
+    .put("agreed", matters.count(one => one.status == "signed"))
+    .put("unfinished", matters.count(one => one.status == "open"))
+    .put("abandoned", matters.count(one => one.status == "abandoned"))
+    .put("agreed_at", agreed_at)
+    .put("typical", typical)
+    .put("rounds_to_settle", spread(matters, rounds))
+    .finish_raw()
+}
+
+fn whole_totals(matters: [Matter], clause: Str, ranking: [Text]) -> json.RawJson {
+  totals(
+    matters,
+    clause,
+    ranking,
+    papers => rounds_from(changes(papers, clause)[0], papers, clause),
+  )
+}
+
+fn openings(matters: [Matter], side: Str, clause: Str, ranking: [Text]) -> List<json.RawJson> {
+  ranking.filter_map(position => {
+    opened = matters.filter(one => {
+      first = one.papers.first_where(paper => paper.side == side and paper.positions.has(clause))
+      first?.positions.get(clause) == position
     })
 
-    if count == 0 { continue }
-    expect reply.text_at("totals.agreed_at.{row}.position") == id
-    expect reply.int_at("totals.agreed_at.{row}.deals") == count
-    row += 1
-  }
-
-  expect reply.int_at("totals.agreed_at.size") == row
-}
-
-fn expect_outcomes(partner: TestClient, stories: [Story]) {
-  reply = partner.get("/clauses/cap/outcomes")
-  expect_totals(reply, stories.filter(story => not story.all_papers().is_empty()))
-
-  signed = stories.filter(story => story.ending is :they_sign).map(story => story.all_papers())
-  if signed.is_empty() { return }
-  expect reply.int_at("totals.rounds_to_settle.fewest") == signed.map(one => final_round(one)).min()
-  expect reply.int_at("totals.rounds_to_settle.most") == signed.map(one => final_round(one)).max()
-
-  var held = 0
-  for row in 0..reply.int_at("our_openings.size") {
-    held += reply.int_at("our_openings.{row}.held")
-  }
-
-  expect held == signed.count(papers => {
-    papers.first_where(paper => paper.is_ours)?.ranks[0] == papers[papers.size - 1].ranks[0]
+    if opened.is_empty() { return none }
+    json.object()
+      .put("position", position)
+      .put("held", signed_at(opened, clause, position))
+      .put("totals", whole_totals(opened, clause, ranking))
+      .finish_raw()
   })
 }
 
-fn expect_trades(lawyer: TestClient, stories: [Story]) {
-  reply = lawyer.get("/trades")
-  for given, id in clause_ids {
-    var reported = 0
-    for row in 0..reply.int_at("trades.size") {
-      if reply.text_at("trades.{row}.we_conceded") == id {
-        reported += reply.int_at("trades.{row}.deals")
-      }
+pub fn outcomes(seen: [Matter], rankings: Rankings, filter: Filter, clause: Str) -> Text {
+  matters = seen.filter(one => filter.passes(one) and one.raised().has(clause))
+  json.object()
+    .put("similar", filter)
+    .put("totals", whole_totals(matters, clause, rankings[clause]))
+    .put("rounds_to_sign", spread(matters, papers => round_of(papers, papers.size - 1)))
+    .put("our_openings", openings(matters, "ours", clause, rankings[clause]))
+    .put("their_openings", openings(matters, "theirs", clause, rankings[clause]))
+    .finish()
+}
+
+// How many papers had been sent when the clause first stood as it does today.
+fn arrival(papers: [Paper], clause: Str, today: (Text?, Text?)) -> Int? {
+  indexes(papers).map(at => at + 1).first_where(sent => stands(papers[..sent], clause) == today)
+}
+
+pub fn precedents(
+  seen: [Matter],
+  rankings: Rankings,
+  filter: Filter,
+  own: Matter,
+  clause: Str,
+) -> Text {
+  today = stands(own.papers, clause)
+  matters = seen.filter(one => {
+    one.id != own.id and filter.passes(one) and arrival(one.papers, clause, today) is not none
+  })
+
+  tally = totals(matters, clause, rankings[clause], papers => {
+    rounds_from(arrival(papers, clause, today) else panic("it's a precedent"), papers, clause)
+  })
+
+  examples = matters.last_items(20).reversed().map(one => {
+    sent = arrival(one.papers, clause, today) else panic("it's a precedent")
+    later = moves(one.papers, clause, rankings).filter(move => move.draft > sent)
+    json.object().put("deal", one.summary()).put("later_moves", later).finish_raw()
+  })
+
+  json.object()
+    .put("similar", filter)
+    .put("ours", today.0)
+    .put("theirs", today.1)
+    .put("totals", tally)
+    .put("examples", examples)
+    .finish()
+}
+
+data Trade is Json { we_conceded: Text, they_conceded: Text, deals: Int, signed: Int }
+
+pub fn trades(
+  seen: [Matter],
+  rankings: Rankings,
+  filter: Filter,
+  clause: Str?,
+  limit: Int,
+) -> Text {
+  swapped =
+    seen.filter(one => filter.passes(one)).map(one => (one.status, swaps(one.papers, rankings)))
+  var rows = List<Trade>()
+  for given in clause_ids {
+    for gained in clause_ids {
+      traded = swapped.filter(((_, found)) => found.any(swap => swap.trades(given, gained)))
+      if traded.is_empty() or (clause is some(id) and id != given and id != gained) { continue }
+      signed = traded.count(((status, _)) => status == "signed")
+      rows.push(Trade { we_conceded: given, they_conceded: gained, deals: traded.size, signed })
     }
-
-    expect reported == stories.count(story => {
-      papers = story.all_papers()
-      conceding_rounds(papers, true, given).has_any(conceding_rounds(papers, false, 1 - given))
-    })
   }
-}
 
-fn expect_precedents(lawyer: TestClient, stories: [Story], today: List<Paper>) {
-  own = play(lawyer, Story { papers: today, ending: :goes_on, is_barred: false })
-  passed_through = stories.filter(story => {
-    papers = story.all_papers()
-    List.filled_by(papers.size, at => stands(papers[..at + 1], 0)).has(stands(today, 0))
-  })
-
-  expect_totals(lawyer.get("/deals/{own}/clauses/cap/precedents"), passed_through)
-}
-
-fn expect_reports(stories: [Story], today: [Paper]) {
-  with_firm(root => {
-    pat = hire(root, "pat", "partner")
-    for story in stories {
-      id = play(root, story)
-      if story.is_barred {
-        expect root.put("/deals/{id}/bars/{pat.id}", "").status() == 204
-      }
-    }
-
-    visible = stories.filter(story => not story.is_barred)
-    expect_outcomes(root, stories)
-    expect_outcomes(pat.client, visible)
-    expect_trades(root, stories)
-    expect_trades(pat.client, visible)
-    expect_precedents(pat.client, visible, copy today)
-  })
-}
-
-test "the reports agree with the model" (stories: [Story; 4], today: [Paper; 2]) with scenarios {
-  set_time_limit(5m)
-  expect_reports(stories, today)
-}
-
-fn random_papers(edit rng: random.Rng, count: Int) -> List<Paper> {
-  List.filled_by(count, _ => Paper {
-    is_ours: rng.below(2) == 0,
-    ranks: [rng.below(3), rng.below(3)],
-  })
-}
-
-// Few generated deals have a trade, so this has enough deals for the rarer sequences to turn up.
-test "the reports agree with the model over 200 deals" with scenarios {
-  set_time_limit(5m)
-  var rng = random.new(1)
-  stories = List.filled_by(200, i => Story {
-    papers: random_papers(edit rng, i % 13),
-    ending: Ending.all[i % 3],
-    is_barred: i % 4 == 0,
-  })
-
-  expect_reports(stories, random_papers(edit rng, 3))
+  rows.sort_by(row => (-row.deals, -row.signed))
+  rows.truncate(limit)
+  json.object().put("similar", filter).put("deals", swapped.size).put("trades", rows).finish()
 }
