@@ -7,10 +7,10 @@ pub const clause_ids: List<Text> = ["audit", "cap", "law"]
 pub data Paper { side: Text, positions: Map<Text, Text> }
 
 pub data Matter {
-  id: Text,
-  kind: Text,
-  counterparty: Text,
-  value: Int?,
+  id: Text = "",
+  kind: Text = "",
+  counterparty: Text = "",
+  value: Int? = none,
   status: Text = "open",
   papers: List<Paper> = [],
 }

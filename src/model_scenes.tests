@@ -2,8 +2,8 @@
 import arrays
 import json
 import random
-import server/scenarios { TestClient, wait }
-import ./firm { Person, hire, with_firm }
+import server/scenarios { TestClient, kill, start, wait }
+import ./firm { Person, hire, put_clause, with_firm }
 import ./model { Filter, Matter, Paper, Rankings, clause_ids }
 
 // Everything comes from a few values, so that deals often match each other and the filters.
@@ -55,52 +55,111 @@ type Firm {
   barred: Set<Text> = Set(),
 }
 
+// Each of these expects the server to refuse just what the model does.
 fn Firm.post(edit self, at: Int, paper: Paper) {
   edit matter = @matters[at]
   form = json.object().put("number", matter.papers.size + 1).put("side", paper.side)
   reply = @root.post("/deals/{matter.id}/drafts", form.put("positions", paper.positions).finish())
-  expect reply.status() == 201
-  matter.papers.push(paper)
+  expect reply.status() == if matter.status == "open" { 201 } else { 409 }
+  if matter.status == "open" { matter.papers.push(paper) }
 }
 
-fn Firm.close(edit self, at: Int, action: Str, status: Str) {
-  expect @root.post("/deals/{@matters[at].id}/{action}", "").status() == 200
-  @matters[at].status = status
+fn Firm.withdraw(edit self, at: Int) {
+  edit matter = @matters[at]
+  is_allowed = matter.status == "open" and not matter.papers.is_empty()
+  reply = @root.delete("/deals/{matter.id}/drafts/{matter.papers.size}")
+  expect reply.status() == if is_allowed { 200 } else { 409 }
+  if is_allowed { _ = matter.papers.pop() }
 }
 
-fn Firm.play(edit self, story: Story) {
-  [kind, counterparty, value] = story.details
-  var matter = Matter {
-    id: "",
-    kind: kinds[kind],
-    counterparty: counterparties[counterparty],
-    value: values[value],
-  }
+fn Firm.set_status(edit self, at: Int, action: Str, status: Str) {
+  edit matter = @matters[at]
+  is_ready = not matter.papers.is_empty()
+    and matter.raised().all(clause => model.is_settled(matter.papers, clause))
+  is_allowed = status == "open" or (matter.status == "open" and (status != "signed" or is_ready))
+  expect @root.post("/deals/{matter.id}/{action}", "").status()
+    == if is_allowed { 200 } else { 409 }
+  if is_allowed { matter.status = status }
+}
 
-  form = json.object()
+fn Matter.describe(edit self, picks: [Pick; 3]) -> Text {
+  @kind = kinds[picks[0]]
+  @counterparty = counterparties[picks[1]]
+  @value = values[picks[2]]
+  json.object()
     .put("name", "Hosting")
-    .put("kind", matter.kind)
-    .put("counterparty", matter.counterparty)
-    .put("value", matter.value)
-  wait(1ms)  // so that it's plain which deal is newer
-  matter.id = @root.post("/deals", form.finish()).text_at("id")
-  if story.is_barred {
-    expect @root.put("/deals/{matter.id}/bars/{@pat.id}", "").status() == 204
-    @barred.add(matter.id)
-  }
+    .put("kind", @kind)
+    .put("counterparty", @counterparty)
+    .put("value", @value)
+    .finish()
+}
 
-  at = @matters.size
-  @matters.push(matter)
-  for next in story.edits { @post(at, next.paper(@matters[at].papers)) }
-  match story.ending {
-    :goes_on => {}
-    :walks_away => @close(at, "abandon", "abandoned")
-    :they_sign => {
+type Step =
+  | post(Edit)
+  | withdraw
+  | sign
+  | settle_and_sign
+  | abandon
+  | resume
+  | correct([Pick; 3])
+  | bar
+  | lift
+  | promote(clause: Pick, rank: Pick)  // moves the position after this rank to the top
+  | crash
+
+fn Firm.apply(edit self, at: Int, step: Step) {
+  id = copy @matters[at].id
+  match step {
+    :post(next) => @post(at, next.paper(@matters[at].papers))
+    :withdraw => @withdraw(at)
+    :sign => @set_status(at, "sign", "signed")
+    :settle_and_sign => {
       last = Edit { is_ours: true, picks: [none; 3] }.paper(@matters[at].papers)
       @post(at, last)
       @post(at, Paper { ..last, side: "theirs" })
-      @close(at, "sign", "signed")
+      @set_status(at, "sign", "signed")
     }
+    :abandon => @set_status(at, "abandon", "abandoned")
+    :resume => @set_status(at, "resume", "open")
+    :correct(picks) => {
+      details = @matters[at].describe(picks)
+      expect @root.put("/deals/{id}", details).status() == 200
+    }
+    :bar => {
+      expect @root.put("/deals/{id}/bars/{@pat.id}", "").status() == 204
+      @barred.add(id)
+    }
+    :lift => {
+      expect @root.delete("/deals/{id}/bars/{@pat.id}").status() == 204
+      _ = @barred.swap_remove(id)
+    }
+    :promote(clause, rank) => {
+      edit ranking = @rankings[clause_ids[clause]]
+      promoted = ranking.remove(rank + 1)
+      ranking.insert(0, promoted)
+      expect put_clause(@root, clause_ids[clause], ranking.map(one => one[..])).status() == 200
+    }
+    :crash => {
+      kill()
+      start([])
+    }
+  }
+}
+
+fn Firm.play(edit self, story: Story) {
+  var matter = Matter {}
+  wait(1ms)  // so that it's plain which deal is newer
+  details = matter.describe(story.details)
+  matter.id = @root.post("/deals", details).text_at("id")
+  at = @matters.size
+  @matters.push(matter)
+
+  if story.is_barred { @apply(at, :bar) }
+  for next in story.edits { @apply(at, :post(next)) }
+  match story.ending {
+    :goes_on => {}
+    :walks_away => @apply(at, :abandon)
+    :they_sign => @apply(at, :settle_and_sign)
   }
 }
 
@@ -135,17 +194,23 @@ fn Firm.expect_same(self) {
   for filter in filters { expect_reports(@pat.client, unbarred, @rankings, filter) }
 }
 
-fn compare(stories: [Story]) {
+// The later steps go back to the stories' deals, which they name by number.
+fn compare(stories: [Story], later: [(u8, Step)]) {
   with_firm(root => {
     var both = Firm { root, pat: hire(root, "pat", "partner") }
     for story in stories { both.play(story) }
     both.expect_same()
+
+    for (number, step) in later { both.apply(Int(number) % stories.size, step) }
+    both.expect_same()
   })
 }
 
-test "the reports agree with the model" (stories: [Story; 5]) with scenarios {
+type LaterSteps = List<(u8, Step)> where it.size <= 30
+
+test "the reports agree with the model" (stories: [Story; 5], later: LaterSteps) with scenarios {
   set_time_limit(5m)
-  compare(stories)
+  compare(stories, later)
 }
 
 fn random_edit(edit rng: random.Rng) -> Edit {
@@ -161,9 +226,31 @@ fn random_stories(edit rng: random.Rng, count: Int) -> List<Story> {
   })
 }
 
+fn random_step(edit rng: random.Rng) -> Step {
+  steps: List<Step> = [
+    :post(random_edit(edit rng)),
+    :withdraw,
+    :withdraw,
+    :sign,
+    :settle_and_sign,
+    :abandon,
+    :resume,
+    :resume,
+    :correct([rng.below(3), rng.below(3), rng.below(3)]),
+    :bar,
+    :lift,
+    :promote(rng.below(3), rng.below(3)),
+  ]
+  steps[rng.below(steps.size)]
+}
+
 // Few generated deals have a trade, so this has enough deals for the rarer sequences to turn up.
 test "the reports agree with the model over 200 deals" with scenarios {
   set_time_limit(5m)
   var rng = random.new(1)
-  compare(random_stories(edit rng, 200))
+  stories = random_stories(edit rng, 200)
+  compare(
+    stories,
+    List.filled_by(800, i => (u8(i / 4), if i == 400 { :crash } else { random_step(edit rng) })),
+  )
 }
