@@ -19,6 +19,8 @@ pub type Deal {
   pub readonly status: Status = :open,
   pub readonly drafts: List<Draft> = [],
 }
+  // Nothing but a withdrawal loses or alters a draft.
+  claim every method except [withdraw_draft] { (old @drafts).is_prefix_of(@drafts) }
 
 pub Deal is store.Row
 pub Deal is Equal
@@ -37,6 +39,10 @@ pub fn Deal.new(details: Details) -> Deal { Deal { details } }
 
 // The clauses that have been raised. The last draft has them all.
 pub fn Deal.clause_ids(self) -> List<Text> {
+  claim every id: Text {
+    result.has(id) == (@drafts.last() is some(last) and last.positions.has(id))
+  }
+
   last = @drafts.last() else return []
   last.positions.map((id, _) => "{id}").sorted()
 }
@@ -47,7 +53,15 @@ pub fn Deal.has_raised(self, clause: Str) -> Bool {
 
 // The poster says which number the draft is, so two people who post the same one can't both add it.
 pub fn Deal.add_draft(edit self, number: Int, draft: Draft, playbook: Playbook) {
-  claim if succeeds { old @status is :open and number == (old @drafts).size + 1 }
+  claim succeeds
+    == (old @status is :open
+      and number == (old @drafts).size + 1
+      and number <= 200
+      and (every id, position in draft.positions {
+        playbook.get(id) is some(clause) and clause.lists(position)
+      })
+      and ((old @drafts).last() is not some(last)
+        or every id, _ in last.positions { draft.positions.has(id) }))
   claim identical(@drafts, if succeeds { old @drafts + [draft] } else { old @drafts })
   claim @status == old @status
 
@@ -68,12 +82,23 @@ pub fn Deal.add_draft(edit self, number: Int, draft: Draft, playbook: Playbook) 
 
 // Takes back the last draft, so that a mistake can be corrected.
 pub fn Deal.withdraw_draft(edit self, number: Int) {
+  claim succeeds == (old @status is :open and 1 <= number == (old @drafts).size)
+  claim identical(@drafts, if succeeds { (old @drafts)[..number - 1] } else { old @drafts })
+  claim @status == old @status
+
   if @status is not :open { fail Refusal.closed }
   if @drafts.is_empty() or number != @drafts.size { fail Refusal.not_last_draft }
   _ = @drafts.pop()
 }
 
 pub fn Deal.sign(edit self) {
+  claim succeeds
+    == (old @status is :open
+      and @drafts.last() is some(last)
+      and every id, _ in last.positions { latest_match(@drafts, id) })
+  claim @status == if succeeds { :signed } else { old @status }
+  claim identical(@drafts, old @drafts)
+
   if @status is not :open { fail Refusal.closed }
   if @drafts.is_empty() { fail Refusal.no_drafts }
   for id in @clause_ids() {
@@ -84,11 +109,19 @@ pub fn Deal.sign(edit self) {
 }
 
 pub fn Deal.abandon(edit self) {
+  claim succeeds == (old @status is :open)
+  claim @status == if succeeds { :abandoned } else { old @status }
+  claim identical(@drafts, old @drafts)
+
   if @status is not :open { fail Refusal.closed }
   @status = :abandoned
 }
 
-pub fn Deal.resume(edit self) { @status = :open }
+pub fn Deal.resume(edit self) {
+  claim @status is :open and identical(@drafts, old @drafts)
+
+  @status = :open
+}
 
 pub type Outcome = agreed(Text) | unfinished | abandoned
 

@@ -32,8 +32,15 @@ pub type Ranking = List<Position>
 
 pub data Clause { title: Title, positions: Ranking }
 
+pub spec fn Clause.lists(self, id: Str) -> Bool { @positions.any(position => position.id == id) }
+
 // A position's place in the list, where 0 is the one that the firm likes best.
-pub fn Clause.rank(self, id: Str) -> Size? { @positions.find_where(position => position.id == id) }
+pub fn Clause.rank(self, id: Str) -> Size? {
+  claim (result is not none) == @lists(id)
+  claim if result is some(at) { at < @positions.size and @positions[at].id == id }
+
+  @positions.find_where(position => position.id == id)
+}
 
 // Drafts name positions by id, so a revision may add, reword and reorder them, but not drop one.
 // Dropping only the unused ones would reveal what's used in deals that the caller can't see.
