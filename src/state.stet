@@ -7,6 +7,7 @@ import server/http { SignedIn }
 import server/saved_state { Tx }
 import server/store
 import ./deals { Deal, Details }
+import ./drafts { Draft, standing }
 import ./playbook { Clause, Playbook }
 import ./roles { Role }
 
@@ -24,6 +25,15 @@ pub const database = saved_state.Database<State>.new()
 
 pub fn State.playbook(self) -> Playbook { @clauses.all().to_map() }
 
+fn is_one_longer(longer: [Draft], shorter: [Draft]) -> Bool {
+  longer.size == shorter.size + 1 and longer[..shorter.size] == shorter
+}
+
+fn is_all_settled(posted: [Draft]) -> Bool {
+  last = posted.last() else return false
+  every id, _ in last.positions { standing(posted, id).is_settled() }
+}
+
 pub State is saved_state.Stored {
   keeps_members = true
 
@@ -40,7 +50,29 @@ pub State is saved_state.Stored {
       new_clause is some(clause) and clause.keeps_positions_of(earlier)
     })
 
-    tx.guard_rule("no clause or position is ever dropped", keeps_positions)
+    kept_positions = tx.keeps_rule("no clause or position is ever dropped", keeps_positions)
+    proved require kept_positions
+
+    keeps_drafts = deals.all_changes(before.deals, (_, old_deal, new_deal) => {
+      earlier = old_deal else return true
+      deal = new_deal else return false
+      if earlier.status is not :open { return deal.drafts == earlier.drafts }
+      deal.drafts == earlier.drafts
+        or is_one_longer(deal.drafts, earlier.drafts)
+        or is_one_longer(earlier.drafts, deal.drafts)
+    })
+
+    kept_drafts =
+      tx.keeps_rule("only an open deal's last draft is added or withdrawn", keeps_drafts)
+    proved require kept_drafts
+
+    signs_settled = deals.all_changes(before.deals, (_, old_deal, new_deal) => {
+      deal = new_deal else return true
+      deal.status is not :signed or old_deal?.status is some(:signed) or is_all_settled(deal.drafts)
+    })
+
+    kept_settled = tx.keeps_rule("a deal is signed only with every clause settled", signs_settled)
+    proved require kept_settled
 
     closed_is_fixed = deals.all_changes(before.deals, (_, old_deal, new_deal) => {
       earlier = old_deal else return true
@@ -64,5 +96,9 @@ pub State is saved_state.Stored {
       "only a partner who can see a deal changes its bars, once it's open",
       may_set_bars,
     )
+
+    bars_others = bars.all_changes(before.bars, ((_, member), _, _) => member != tx.user_id)
+    kept_others = tx.keeps_rule("nobody sets or lifts their own bar", bars_others)
+    proved require kept_others
   }
 }

@@ -1,5 +1,6 @@
 // These tests break each rule in `State.rules` on purpose. The routes never do, so nothing else
 // would notice if a rule were weakened or removed.
+import ./deals { Status }
 import ./playbook { Position, PositionId }
 import ./samples
 
@@ -9,11 +10,14 @@ fn cap(ids: [PositionId]) -> Clause {
 
 fn bar() -> Bar { Bar { set_by: "pat", set_at: Moment.epoch() } }
 
+const haggle: [Str] = ["ours cap=a", "theirs cap=d", "ours cap=d"]
+
 fn starting_state() -> State {
   var state = State {}
   state.clauses.put("cap", cap(["low", "high"]))
   state.deals.put("open", samples.deal(["ours cap=a"]))
   state.deals.put("closed", samples.deal(["ours cap=a"], :abandoned))
+  state.deals.put("long", samples.deal(haggle))
   state.bars.put(("open", "kim"), bar())
   state
 }
@@ -37,9 +41,36 @@ test "no clause or position is ever dropped" {
   expect not is_allowed("pat", :partner, state => state.clauses.remove("cap"))
 }
 
+fn may_become(id: Str, lines: [Str], status: Status = :open) -> Bool {
+  is_allowed("pat", :partner, state => state.deals.put(id, samples.deal(lines, status)))
+}
+
+test "only an open deal's last draft is added or withdrawn" {
+  expect may_become("long", haggle + ["theirs cap=c"])
+  expect may_become("long", haggle[..2])
+
+  expect not may_become("long", haggle[..1])
+  expect not may_become("long", haggle[1..])
+  expect not may_become("long", haggle + ["theirs cap=c", "theirs cap=c"])
+  expect not may_become("long", ["ours cap=b", "theirs cap=d", "ours cap=d"])
+  expect not may_become("long", ["ours cap=a", "theirs cap=d", "ours cap=c"])
+  expect not may_become("long", ["ours cap=b", "theirs cap=d", "ours cap=d", "theirs cap=c"])
+  expect not may_become("closed", haggle[..2], each(Status.open, Status.abandoned))
+  expect not is_allowed("pat", :partner, state => state.deals.remove("long"))
+}
+
+// No other module can make a Deal that's wrongly signed, so the refusals try the rule's own test.
+test "a deal is signed only with every clause settled" {
+  expect may_become("long", haggle, :signed)
+  expect not is_all_settled([])
+  expect not is_all_settled(samples.exchange(haggle[..2]))
+  expect not is_all_settled(samples.exchange(haggle + ["theirs cap=d law=a"]))
+}
+
 test "a closed deal stays as it is until a partner resumes it" {
   (resumed, rewritten) = (samples.deal(["ours cap=a"]), samples.deal(["ours cap=b"], :abandoned))
-  expect is_allowed("lee", :lawyer, state => state.deals.put("open", rewritten))
+  abandoned = samples.deal(["ours cap=a"], :abandoned)
+  expect is_allowed("lee", :lawyer, state => state.deals.put("open", abandoned))
   expect is_allowed("pat", :partner, state => state.deals.put("closed", resumed))
   expect not is_allowed("lee", :lawyer, state => state.deals.put("closed", resumed))
   expect not is_allowed("pat", :partner, state => state.deals.put("closed", rewritten))
@@ -59,4 +90,9 @@ test "only a partner who can see a deal changes its bars, once it's open" {
     state.deals.put("new", samples.deal([]))
     state.bars.put(("new", "pat"), bar())
   })
+}
+
+test "nobody sets or lifts their own bar" {
+  expect is_allowed("pat", :partner, state => state.bars.put(("open", "lee"), bar()))
+  expect not is_allowed("pat", :partner, state => state.bars.put(("open", "pat"), bar()))
 }
