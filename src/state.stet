@@ -25,6 +25,23 @@ pub const database = saved_state.Database<State>.new()
 
 pub fn State.playbook(self) -> Playbook { @clauses.all().to_map() }
 
+// Every position in a saved draft is in the playbook. The reports rely on that.
+pub spec fn State.is_valid(self) -> Bool {
+  every id: Text {
+    if @deals.row(id) is some(deal) {
+      every draft in deal.drafts { @knows_positions(draft) }
+    }
+  }
+}
+
+spec fn State.knows_positions(self, draft: Draft) -> Bool {
+  every id, position in draft.positions {
+    @clauses.row(id) is some(clause) and clause.lists(position)
+  }
+}
+
+pub proof fn new_state_is_valid() { claim State {}.is_valid() }
+
 fn is_one_longer(longer: [Draft], shorter: [Draft]) -> Bool {
   longer.size == shorter.size + 1 and longer[..shorter.size] == shorter
 }
@@ -100,5 +117,9 @@ pub State is saved_state.Stored {
     bars_others = bars.all_changes(before.bars, ((_, member), _, _) => member != tx.user_id)
     kept_others = tx.keeps_rule("nobody sets or lifts their own bar", bars_others)
     proved require kept_others
+
+    if not tx.skips_proof {
+      proved require if before.is_valid() { after.is_valid() }
+    }
   }
 }
