@@ -1,9 +1,11 @@
 // Totals over many deals' outcomes on one clause.
+part totals_proofs
+
 import json { Json }
 import ./deals { Deal, Outcome }
 import ./drafts { Side, rounds }
 import ./moves { Move, moves_on }
-import ./playbook { Clause, Grade }
+import ./playbook { Clause, Grade, Position }
 
 // What one deal contributes to a clause's totals.
 pub data Case {
@@ -36,8 +38,26 @@ fn opening(moves: [Move], side: Side) -> Text? {
 
 pub data Spread { fewest: Int, median: F64, most: Int }
 
+// The median is the middle count, or halfway between the middle two.
+pub spec fn is_spread_of(spread: Spread?, counts: [Int]) -> Bool {
+  found = spread else return counts.size == 0
+  order = counts.sorted()
+  counts.has(found.fewest)
+    and counts.has(found.most)
+    and (every count in counts { found.fewest <= count <= found.most })
+    and identical(found.median, F64(order[(order.size - 1) / 2] + order[order.size / 2]) / 2.0)
+}
+
+pub spec fn agreed_ones(cases: [Case]) -> [Case] { cases.filter(one => one.outcome is :agreed(_)) }
+
+pub spec fn times_agreed(cases: [Case], position: Str) -> Int {
+  cases.count(one => one.outcome is :agreed(agreed) and agreed == position)
+}
+
 // The spread of some count over the cases that were agreed, or none if none was.
 pub fn spread_if_agreed(cases: [Case], count: fn(Case) -> Int) -> Spread? {
+  claim is_spread_of(result, agreed_ones(cases).map(count))
+
   counts = cases.filter(one => one.outcome is :agreed(_)).map(count).sorted()
   if counts.is_empty() { return none }
   middle_two = counts[(counts.size - 1) / 2] + counts[counts.size / 2]
@@ -58,50 +78,137 @@ pub data Tally {
 
 pub Tally is Json { writes_null = true }
 
-pub fn tally(cases: [Case], clause: Clause) -> Tally {
-  claim result.deals == cases.size
-  claim result.agreed + result.unfinished + result.abandoned == result.deals
-  claim result.agreed == cases.count(one => one.outcome is :agreed(_))
-  claim result.abandoned == cases.count(one => one.outcome is :abandoned)
+// Whether these are the totals of just those cases.
+pub spec fn Tally.is_of(self, cases: [Case], clause: Clause) -> Bool {
+  @deals == cases.size
+    and @agreed == cases.count(one => one.outcome is :agreed(_))
+    and @abandoned == cases.count(one => one.outcome is :abandoned)
+    and @agreed + @unfinished + @abandoned == @deals
+    and are_agreements_of(@agreed_at, cases, clause.positions)
+    and (not are_listed(cases, clause) or @agreed_at.sum(row => row.deals) == @agreed)
+    and (every position: Text { @typical.has(position) == is_typical(position, @agreed_at) })
+    and is_spread_of(@rounds_to_settle, agreed_ones(cases).map(one => one.rounds_to_settle))
+}
 
-  agreed_at = clause.positions
-    .map(position => Agreements {
-      position: position.id,
-      grade: position.grade,
-      deals: count_agreed_at(cases, position.id),
-    })
-    .filter(row => row.deals > 0)
-  most = agreed_at.map(row => row.deals).max()
+spec fn are_agreements_of(rows: [Agreements], cases: [Case], positions: [Position]) -> Bool {
+  agreed = positions.filter(position => times_agreed(cases, position.id) > 0)
+  rows.size == agreed.size and every at, row in rows {
+    row.position == agreed[at].id
+      and row.grade == agreed[at].grade
+      and row.deals == times_agreed(cases, row.position)
+  }
+}
+
+pub spec fn are_listed(cases: [Case], clause: Clause) -> Bool {
+  every one in cases {
+    one.outcome is not :agreed(position) or clause.lists(position)
+  }
+}
+
+spec fn is_typical(position: Str, rows: [Agreements]) -> Bool {
+  any row in rows {
+    row.position == position and every other in rows { other.deals <= row.deals }
+  }
+}
+
+pub fn tally(cases: [Case], clause: Clause) -> Tally {
+  claim result.is_of(cases, clause)
+
+  agreed_at = agreements(cases, clause)
   Tally {
     deals: cases.size,
     agreed: cases.count(one => one.outcome is :agreed(_)),
     unfinished: cases.count(one => one.outcome is :unfinished),
     abandoned: cases.count(one => one.outcome is :abandoned),
-    typical: agreed_at.filter(row => row.deals == most).map(row => row.position),
+    typical: commonest(agreed_at),
     agreed_at,
     rounds_to_settle: spread_if_agreed(cases, one => one.rounds_to_settle),
   }
 }
 
+fn agreements(cases: [Case], clause: Clause) -> List<Agreements> {
+  claim are_agreements_of(result, cases, clause.positions)
+  claim if are_listed(cases, clause) {
+    result.sum(row => row.deals) == cases.count(one => one.outcome is :agreed(_))
+  }
+
+  var rows = List<Agreements>()
+  for done, position in clause.positions {
+    invariant are_agreements_of(rows, cases, clause.positions[..done])
+    invariant rows.sum(row => row.deals)
+      == clause.positions[..done].sum(one => times_agreed(cases, one.id))
+
+    deals = count_agreed_at(cases, position.id)
+    if deals > 0 {
+      rows.push(Agreements { position: position.id, grade: position.grade, deals })
+    }
+  }
+
+  proof agreements_add_up(cases, clause.positions)
+  rows
+}
+
+fn commonest(rows: [Agreements]) -> List<Text> {
+  claim every position: Text { result.has(position) == is_typical(position, rows) }
+
+  most = rows.map(row => row.deals).max()
+  rows.filter(row => row.deals == most).map(row => row.position)
+}
+
 fn count_agreed_at(cases: [Case], position: Str) -> Int {
+  claim result == times_agreed(cases, position)
+
   cases.count(one => one.outcome is :agreed(agreed) and agreed == position)
 }
 
 // How the deals ended in which a side opened with `position`. It `held` if it's what was agreed.
 pub data Opening { position: Text, held: Int, totals: Tally }
 
+spec fn opened_with(cases: [Case], side: Side, position: Str) -> [Case] {
+  cases.filter(one => match side {
+    :ours => one.our_opening == position
+    :theirs => one.their_opening == position
+  })
+}
+
+pub spec fn are_openings_of(rows: [Opening], cases: [Case], clause: Clause, side: Side) -> Bool {
+  rows.map(row => row.position)
+      == clause.positions
+        .filter(position => opened_with(cases, side, position.id).size > 0)
+        .map(position => position.id)
+    and every row in rows {
+      opened = opened_with(cases, side, row.position)
+      row.held == times_agreed(opened, row.position) and row.totals.is_of(opened, clause)
+    }
+}
+
 // In the playbook's order, for the positions that the side has opened with.
 pub fn openings(cases: [Case], clause: Clause, side: Side) -> List<Opening> {
-  clause.positions.filter_map(position => {
+  claim are_openings_of(result, cases, clause, side)
+
+  var rows = List<Opening>()
+  for done, position in clause.positions {
+    invariant rows.map(row => row.position)
+      == clause.positions[..done]
+        .filter(one => opened_with(cases, side, one.id).size > 0)
+        .map(one => one.id)
+    invariant every row in rows {
+      opened = opened_with(cases, side, row.position)
+      row.held == times_agreed(opened, row.position) and row.totals.is_of(opened, clause)
+    }
+
     opened = cases.filter(one => {
       (if side is :ours { one.our_opening } else { one.their_opening }) == position.id
     })
 
-    if opened.is_empty() { return none }
-    Opening {
+    prove identical(opened, opened_with(cases, side, position.id))
+    if opened.is_empty() { continue }
+    rows.push(Opening {
       position: position.id,
       held: count_agreed_at(opened, position.id),
       totals: tally(opened, clause),
-    }
-  })
+    })
+  }
+
+  rows
 }
