@@ -125,7 +125,18 @@ pub fn Deal.resume(edit self) {
 
 pub type Outcome = agreed(Text) | unfinished | abandoned
 
+pub spec fn Deal.ending(self, clause: Str) -> Outcome {
+  if @status is :signed
+      and latest_match(@drafts, clause)
+      and latest(@drafts, :theirs, clause) is some(position) {
+    return :agreed(position)
+  }
+
+  if @status is :abandoned { :abandoned } else { :unfinished }
+}
+
 pub fn Deal.outcome(self, clause: Str) -> Outcome {
+  claim result == @ending(clause)
   claim (result is :agreed(_)) == (@status is :signed and latest_match(@drafts, clause))
   claim (result is :abandoned) == (@status is :abandoned)
 

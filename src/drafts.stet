@@ -60,11 +60,44 @@ pub fn standing(drafts: [Draft], clause: Str) -> Standing {
   current
 }
 
+// The position in the first of a side's drafts that mentions the clause.
+pub spec fn earliest(drafts: [Draft], side: Side, clause: Str) -> Text? {
+  last = drafts.last() else return none
+  if earliest(drafts[..drafts.size - 1], side, clause) is some(position) { return position }
+  if last.side == side { last.positions.get(clause) } else { none }
+}
+
+// How many turns there have been. Drafts that one side sends in a row are one turn.
+spec fn turns_in(drafts: [Draft]) -> Int {
+  claim min(drafts.size, 1) <= result <= drafts.size
+  claim if drafts.size > 0 {
+    (result % 2 == 1) == (drafts[drafts.size - 1].side == drafts[0].side)
+  }
+
+  last = drafts.last() else return 0
+  earlier = drafts[..drafts.size - 1]
+  turns_in(earlier) + if earlier.last()?.side == last.side { 0 } else { 1 }
+}
+
+// The round of the draft that has this number. Drafts are numbered from 1.
+pub spec fn round_of(drafts: [Draft], number: Int) -> Int {
+  claim 0 <= result <= drafts.size
+
+  if 1 <= number <= drafts.size { (turns_in(drafts[..number]) + 1) / 2 } else { 0 }
+}
+
 // The round that each draft belongs to, from 1. A round is one side's turn and the other's answer,
 // so a new one begins when the side that sent the first draft comes back.
 pub fn rounds(drafts: [Draft]) -> List<Int> {
+  claim result.size == drafts.size
+  claim every at, round in result { round == round_of(drafts, at + 1) }
+
   var numbers = List<Int>(), round = 1
   for at, draft in drafts {
+    invariant round == max(round_of(drafts, at), 1)
+    invariant numbers.size == at
+      and every i, number in numbers { number == round_of(drafts, i + 1) }
+
     if at > 0 and draft.side == drafts[0].side and drafts[at - 1].side != draft.side { round += 1 }
     numbers.push(round)
   }

@@ -1,5 +1,5 @@
 // Reconstructs what each side did from the positions in its drafts.
-import ./drafts { Draft, Side, Standing, rounds }
+import ./drafts { Draft, Side, Standing, earliest, latest, round_of, rounds }
 import ./playbook { Clause }
 
 pub type Kind =
@@ -14,10 +14,57 @@ pub data Move { draft: Int, round: Int, side: Side, before: Standing, position: 
 
 pub fn Move.after(self) -> Standing { @before.after(@side, @position) }
 
+// Both sides' latest positions, once this many drafts had been sent.
+pub spec fn stood_after(drafts: [Draft], sent: Int, clause: Str) -> Standing {
+  if not (0 <= sent <= drafts.size) { return Standing {} }
+  Standing {
+    ours: latest(drafts[..sent], :ours, clause),
+    theirs: latest(drafts[..sent], :theirs, clause),
+  }
+}
+
+// The numbers of the drafts that changed how the clause stood, among the first `sent`.
+pub spec fn changes(drafts: [Draft], sent: Int, clause: Str) -> [Int] {
+  decreases sent
+  claim every number in result { 1 <= number <= sent }
+  claim every j in 0..result.size {
+    every i in 0..j { result[i] < result[j] }
+  }
+
+  if sent <= 0 { return [] }
+  is_change = stood_after(drafts, sent, clause) != stood_after(drafts, sent - 1, clause)
+  changes(drafts, sent - 1, clause) + if is_change { [sent] } else { [] }
+}
+
+pub spec fn Move.is_in(self, drafts: [Draft], clause: Str) -> Bool {
+  1 <= @draft <= drafts.size
+    and @side == drafts[@draft - 1].side
+    and @round == round_of(drafts, @draft)
+    and @before == stood_after(drafts, @draft - 1, clause)
+    and @after() == stood_after(drafts, @draft, clause)
+}
+
 // The moves on one clause, in order. Drafts are numbered from 1.
 pub fn moves_on(drafts: [Draft], clause: Str) -> List<Move> {
+  claim result.map(move => move.draft) == changes(drafts, drafts.size, clause)
+  claim every move in result { move.is_in(drafts, clause) }
+  claim every side: Side {
+    result.first_where(move => move.side == side)?.position == earliest(drafts, side, clause)
+  }
+
   var moves = List<Move>(), before = Standing {}
   for at, round in rounds(drafts) {
+    invariant before == stood_after(drafts, at, clause)
+    invariant moves.map(move => move.draft) == changes(drafts, at, clause)
+    invariant every move in moves { move.is_in(drafts, clause) }
+    invariant every one: Side {
+      moves.first_where(move => move.side == one)?.position == earliest(drafts[..at], one, clause)
+    }
+
+    invariant every one: Side {
+      (before.of_side(one) is none) == (earliest(drafts[..at], one, clause) is none)
+    }
+
     side = drafts[at].side
     position = drafts[at].positions.get(clause) else continue
     if before.of_side(side) == position { continue }

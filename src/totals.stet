@@ -3,8 +3,8 @@ part totals_proofs
 
 import json { Json }
 import ./deals { Deal, Outcome }
-import ./drafts { Side, rounds }
-import ./moves { Move, moves_on }
+import ./drafts { Side, earliest, round_of, rounds }
+import ./moves { Move, changes, moves_on }
 import ./playbook { Clause, Grade, Position }
 
 // What one deal contributes to a clause's totals.
@@ -16,13 +16,46 @@ pub data Case {
   rounds_in_deal: Int,
 }
 
+// The rounds from the draft that has this number to the clause's last move, or 0 if that was
+// earlier.
+pub spec fn rounds_from(number: Int, deal: Deal, clause: Str) -> Int {
+  last = changes(deal.drafts, deal.drafts.size, clause).last() else return 0
+  if last < number {
+    0
+  } else {
+    round_of(deal.drafts, last) - round_of(deal.drafts, number) + 1
+  }
+}
+
+pub spec fn case_for(deal: Deal, clause: Str) -> Case {
+  raised_in = changes(deal.drafts, deal.drafts.size, clause).first() else 0
+  Case {
+    outcome: deal.ending(clause),
+    our_opening: earliest(deal.drafts, :ours, clause),
+    their_opening: earliest(deal.drafts, :theirs, clause),
+    rounds_to_settle: rounds_from(raised_in, deal, clause),
+    rounds_in_deal: round_of(deal.drafts, deal.drafts.size),
+  }
+}
+
 // Returns none if the deal never raised the clause.
 pub fn case_of(deal: Deal, clause: Str) -> Case? {
   claim (result is not none) == deal.has_raised(clause)
-  claim if result is some(found) { found.outcome == deal.outcome(clause) }
+  claim if result is some(found) { found == case_for(deal, clause) }
 
   if not deal.has_raised(clause) { return none }
   moves = moves_on(deal.drafts, clause)
+  spec numbers = changes(deal.drafts, deal.drafts.size, clause)
+  prove numbers.size == moves.size
+  prove if moves.size > 0 {
+    numbers[0] == moves[0].draft and numbers[moves.size - 1] == moves[moves.size - 1].draft
+  }
+
+  prove if moves.size > 0 { numbers[0] <= numbers[moves.size - 1] }
+  prove moves.first_where(move => move.side == Side.ours)?.position
+    == earliest(deal.drafts, :ours, clause)
+  prove moves.first_where(move => move.side == Side.theirs)?.position
+    == earliest(deal.drafts, :theirs, clause)
   Case {
     outcome: deal.outcome(clause),
     our_opening: opening(moves, :ours),
