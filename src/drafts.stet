@@ -29,6 +29,10 @@ pub fn Standing.is_settled(self) -> Bool { @ours is not none and @ours == @their
 
 // The position in the last of a side's drafts that mentions the clause.
 pub spec fn latest(drafts: [Draft], side: Side, clause: Str) -> Text? {
+  claim if result is some(position) {
+    any draft in drafts { draft.positions.get(clause) == position }
+  }
+
   last = drafts.last() else return none
   if last.side == side and last.positions.get(clause) is some(position) { return position }
   latest(drafts[..drafts.size - 1], side, clause)

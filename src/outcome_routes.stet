@@ -3,18 +3,22 @@ import error
 import json { Json }
 import server/http { Request, SignedIn }
 import server/verbs { Verbs }
+import ./deals { Deal }
 import ./drafts { latest_match }
 import ./playbook { ClauseId }
 import ./roles { Partner }
 import ./similar { Similar }
-import ./state { database, State }
-import ./totals { Case, Opening, Spread, Tally, case_of, openings, spread_if_agreed, tally }
+import ./state { agreed_positions_are_listed, database, State }
+import ./totals {
+  Case, Opening, Spread, Tally, agreed_ones, are_listed, are_openings_of, case_for, case_of,
+  is_spread_of, openings, spread_if_agreed, tally,
+}
 
 pub fn add_routes(edit router: http.Router<Text>) {
   router.read("GET /clauses/:clause/outcomes", show)
 }
 
-data Outcomes {
+pub data Outcomes {
   similar: Similar,
   totals: Tally,
   rounds_to_sign: Spread?,
@@ -28,8 +32,23 @@ fn show(partner: Partner, request: Request, clause: ClauseId, similar: Similar) 
   database.read(request, state => outcomes(state, partner.caller, clause, similar))
 }
 
-fn outcomes(state: State, viewer: SignedIn<Text>, id: Str, similar: Similar) -> Outcomes {
+// One case for each similar deal that raised the clause.
+pub spec fn cases_in(seen: [(Text, Deal)], id: Str, similar: Similar) -> [Case] {
+  seen
+    .filter(((_, deal)) => similar.includes(deal.details) and deal.has_raised(id))
+    .map(((_, deal)) => case_for(deal, id))
+}
+
+pub fn outcomes(state: State, viewer: SignedIn<Text>, id: Str, similar: Similar) -> Outcomes {
+  spec seen = state.seen_by(viewer.id)
+  spec wanted = cases_in(seen, id, similar)
   claim succeeds == state.clauses.has(id)
+  claim if succeeds and state.clauses.row(id) is some(clause) {
+    result.totals.is_of(wanted, clause)
+      and are_openings_of(result.our_openings, wanted, clause, :ours)
+      and are_openings_of(result.their_openings, wanted, clause, :theirs)
+      and is_spread_of(result.rounds_to_sign, agreed_ones(wanted).map(one => one.rounds_in_deal))
+  }
 
   // Each similar deal that raised the clause counts once, and no barred deal counts at all.
   claim if succeeds {
@@ -47,23 +66,15 @@ fn outcomes(state: State, viewer: SignedIn<Text>, id: Str, similar: Similar) -> 
     })
   }
 
-  clause = error.found(state.clauses.get(id))
-  spec seen = state.seen_by(viewer.id)
-  var cases = List<Case>()
-  for done, deal_id in state.visible_ids(viewer) {
-    invariant cases.size
-      == seen[..done].count(((_, deal)) => similar.includes(deal.details) and deal.has_raised(id))
-    invariant cases.count(one => one.outcome is :agreed(_)) == seen[..done].count(((_, deal)) => {
-      similar.includes(deal.details)
-        and deal.has_raised(id)
-        and deal.status is :signed
-        and latest_match(deal.drafts, id)
-    })
+  // No agreement is missing from the counts by position, or is in two of them.
+  claim if succeeds and state.is_valid() {
+    result.totals.agreed_at.sum(row => row.deals) == result.totals.agreed
+  }
 
-    prove seen[done].0 == deal_id
-    deal = state.deal(viewer, deal_id)
-    prove identical(deal, seen[done].1)
-    if similar.includes(deal.details) and case_of(deal, id) is some(found) { cases.push(found) }
+  clause = error.found(state.clauses.get(id))
+  cases = visible_cases(state, viewer, id, similar)
+  prove if state.is_valid() { are_listed(cases, clause) } by {
+    agreed_positions_are_listed(state, viewer.id, id, clause)
   }
 
   Outcomes {
@@ -73,4 +84,21 @@ fn outcomes(state: State, viewer: SignedIn<Text>, id: Str, similar: Similar) -> 
     our_openings: openings(cases, clause, :ours),
     their_openings: openings(cases, clause, :theirs),
   }
+}
+
+fn visible_cases(state: State, viewer: SignedIn<Text>, id: Str, similar: Similar) -> List<Case> {
+  claim succeeds and result == cases_in(state.seen_by(viewer.id), id, similar)
+
+  spec seen = state.seen_by(viewer.id)
+  var cases = List<Case>()
+  for done, deal_id in state.visible_ids(viewer) {
+    invariant cases == cases_in(seen[..done], id, similar)
+
+    prove seen[done].0 == deal_id
+    deal = state.deal(viewer, deal_id)
+    prove identical(deal, seen[done].1)
+    if similar.includes(deal.details) and case_of(deal, id) is some(found) { cases.push(found) }
+  }
+
+  cases
 }
