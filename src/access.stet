@@ -17,6 +17,11 @@ fn State.visible_deal(self, member: Str, id: Str) -> Deal {
 
 // ## Reading
 
+// The deal, unless there's none or the member is barred from it.
+pub spec fn State.deal_for(self, member: Str, id: Str) -> Deal? {
+  if @bars.row((id, member)) is none { @deals.row(id) } else { none }
+}
+
 pub fn State.deal(self, viewer: SignedIn<Text>, id: Str) -> Deal {
   claim succeeds == (@deals.has(id) and not @is_barred(viewer.id, id))
   claim if succeeds { identical(@deals.row(id), some(result)) }

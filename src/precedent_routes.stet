@@ -4,12 +4,14 @@ import json { Json }
 import server/http { Request, SignedIn }
 import server/verbs { Verbs }
 import ./deal_routes { Summary, summary }
-import ./drafts { standing }
+import ./deals { Deal }
+import ./drafts { Standing, standing }
 import ./history_routes { MoveView, move_view }
-import ./playbook { ClauseId }
-import ./precedents { precedent_in }
+import ./moves { stood_after }
+import ./playbook { Clause, ClauseId }
+import ./precedents { arrival_in, case_since, precedent_in }
 import ./similar { Similar }
-import ./state { database }
+import ./state { database, State }
 import ./totals { Case, Tally, tally }
 
 // The totals cover every precedent, but only the newest few are shown move by move.
@@ -19,9 +21,9 @@ pub fn add_routes(edit router: http.Router<Text>) {
   router.read("GET /deals/:deal/clauses/:clause/precedents", show)
 }
 
-data Example is Json { deal: Summary, later_moves: List<MoveView> }
+pub data Example is Json { deal: Summary, later_moves: List<MoveView> }
 
-data Precedents {
+pub data Precedents {
   similar: Similar,
   ours: Text?,
   theirs: Text?,
@@ -38,30 +40,107 @@ fn show(
   clause: ClauseId,
   similar: Similar,
 ) -> Precedents {
-  database.read(request, state => {
-    own = state.deal(caller, deal)
-    ranked = error.found(state.clauses.get(clause))
-    if not own.has_raised(clause) { fail error.not_found("The deal hasn't raised that clause.") }
-    today = standing(own.drafts, clause)
+  database.read(request, state => precedents(state, caller, deal, clause, similar))
+}
 
-    var cases = List<Case>(), examples = List<Example>()
-    for id in state.visible_ids(caller).reversed() {
-      other = state.deal(caller, id)
-      if id == deal or not similar.includes(other.details) { continue }
-      found = precedent_in(other, clause, today) else continue
-      cases.push(found.case)
-      if examples.size < max_examples {
-        later_moves = found.later_moves.map(move => move_view(ranked, move))
-        examples.push(Example { deal: summary(id, other), later_moves })
+// Every other similar deal in which the clause once stood as it does today.
+spec fn precedents_among(
+  seen: [(Text, Deal)],
+  own_id: Str,
+  clause: Str,
+  today: Standing,
+  similar: Similar,
+) -> [(Text, Deal)] {
+  seen.filter(
+    ((id, deal)) => id != own_id
+      and similar.includes(deal.details)
+      and arrival_in(deal, clause, today) is not none
+  )
+}
+
+pub fn precedents(
+  state: State,
+  viewer: SignedIn<Text>,
+  deal: Str,
+  clause: Str,
+  similar: Similar,
+) -> Precedents {
+  claim succeeds
+    == (state.clauses.has(clause)
+      and state.deal_for(viewer.id, deal) is some(own)
+      and own.has_raised(clause))
+  claim if succeeds
+      and state.deal_for(viewer.id, deal) is some(own)
+      and state.clauses.row(clause) is some(ranked) {
+    today = stood_after(own.drafts, own.drafts.size, clause)
+    wanted = precedents_among(state.seen_by(viewer.id).reversed(), deal, clause, today, similar)
+    result.ours == today.ours
+      and result.theirs == today.theirs
+      and result.totals.is_of(wanted.map(((_, other)) => case_since(other, clause, today)), ranked)
+      and result.examples.size == min(wanted.size, 20)
+      and every at, shown in result.examples {
+        identical(shown, example(wanted[at].0, wanted[at].1, clause, ranked, today))
       }
-    }
+  }
 
-    Precedents {
-      similar,
-      ours: today.ours,
-      theirs: today.theirs,
-      totals: tally(cases, ranked),
-      examples,
-    }
-  })
+  own = state.deal(viewer, deal)
+  ranked = error.found(state.clauses.get(clause))
+  if not own.has_raised(clause) { fail error.not_found("The deal hasn't raised that clause.") }
+  today = standing(own.drafts, clause)
+  prove today == stood_after(own.drafts, own.drafts.size, clause)
+  (ids, cases) = visible_precedents(state, viewer, deal, clause, today, similar)
+  spec rows = precedents_among(state.seen_by(viewer.id).reversed(), deal, clause, today, similar)
+  prove every at, id in ids {
+    rows[at].0 == id and identical(state.deal_for(viewer.id, id), some(rows[at].1))
+  }
+
+  Precedents {
+    similar,
+    ours: today.ours,
+    theirs: today.theirs,
+    totals: tally(cases, ranked),
+    examples: ids.first_items(max_examples)
+      .map(id => example(id, state.deal(viewer, id), clause, ranked, today)),
+  }
+}
+
+// Each precedent's id and its case, newest first.
+fn visible_precedents(
+  state: State,
+  viewer: SignedIn<Text>,
+  own_id: Str,
+  clause: Str,
+  today: Standing,
+  similar: Similar,
+) -> (List<Text>, List<Case>) {
+  spec seen = state.seen_by(viewer.id).reversed()
+  spec wanted = precedents_among(seen, own_id, clause, today, similar)
+  claim succeeds and result.0 == wanted.map(((id, _)) => id)
+  claim succeeds and result.1 == wanted.map(((_, deal)) => case_since(deal, clause, today))
+
+  var ids = List<Text>(), cases = List<Case>()
+  for done, id in state.visible_ids(viewer).reversed() {
+    invariant ids
+      == precedents_among(seen[..done], own_id, clause, today, similar).map(((key, _)) => key)
+    invariant cases == precedents_among(seen[..done], own_id, clause, today, similar)
+      .map(((_, deal)) => case_since(deal, clause, today))
+
+    prove seen[done].0 == id
+    other = state.deal(viewer, id)
+    prove identical(other, seen[done].1)
+    if id == own_id or not similar.includes(other.details) { continue }
+    found = precedent_in(other, clause, today) else continue
+    ids.push(id)
+    cases.push(found.case)
+  }
+
+  (ids, cases)
+}
+
+fn example(id: Str, deal: Deal, clause: Str, ranked: Clause, today: Standing) -> Example {
+  found = precedent_in(deal, clause, today) else panic("only a precedent is an example")
+  Example {
+    deal: summary(id, deal),
+    later_moves: found.later_moves.map(move => move_view(ranked, move)),
+  }
 }

@@ -1,19 +1,45 @@
 // How a deal went on from a point at which another one stands today.
 import ./deals { Deal }
-import ./drafts { Standing, rounds }
-import ./moves { Move, moves_on }
-import ./totals { Case, case_of }
+import ./drafts { Draft, Standing, rounds }
+import ./moves { Move, changes, moves_on, stood_after }
+import ./totals { Case, case_for, case_of, rounds_from }
 
 // The case's `rounds_to_settle` counts only the rounds from the next draft on.
 pub data Precedent { case: Case, later_moves: List<Move> }
 
+// The number of the draft that first brought the clause to where it stands today.
+pub spec fn arrival_in(deal: Deal, clause: Str, today: Standing) -> Int? {
+  changes(deal.drafts, deal.drafts.size, clause)
+    .first_where(number => stood_after(deal.drafts, number, clause) == today)
+}
+
+pub spec fn case_since(deal: Deal, clause: Str, today: Standing) -> Case {
+  next = (arrival_in(deal, clause, today) else 0) + 1
+  Case { ..case_for(deal, clause), rounds_to_settle: rounds_from(next, deal, clause) }
+}
+
 // Returns none if the clause never stood there. If it did more than once, this starts from the
 // first time, so that the deal still counts once.
 pub fn precedent_in(deal: Deal, clause: Str, today: Standing) -> Precedent? {
-  claim if result is some(found) { found.case.outcome == deal.outcome(clause) }
+  claim (result is not none) == (arrival_in(deal, clause, today) is not none)
+  claim if result is some(found) { found.case == case_since(deal, clause, today) }
+
+  // No deal is passed over in which both sides stood there at the same time, and no other is taken.
+  claim if today != Standing {} {
+    (result is not none)
+      == any sent in 1..=deal.drafts.size { stood_after(deal.drafts, sent, clause) == today }
+  }
 
   moves = moves_on(deal.drafts, clause)
+  spec numbers = changes(deal.drafts, deal.drafts.size, clause)
+  prove numbers.size == moves.size
+  prove every at, move in moves {
+    numbers[at] == move.draft and move.after() == stood_after(deal.drafts, numbers[at], clause)
+  }
+
+  proof every_standing_follows_a_change(deal.drafts, deal.drafts.size, clause)
   arrival = try moves.find_where(move => move.after() == today)
+  prove arrival_in(deal, clause, today) == moves[arrival].draft
   whole = case_of(deal, clause) else panic("a clause that has a move has been raised")
   later_moves = copy moves[arrival + 1..]
 
@@ -25,4 +51,16 @@ pub fn precedent_in(deal: Deal, clause: Str, today: Standing) -> Precedent? {
   }
 
   Precedent { case: Case { ..whole, rounds_to_settle }, later_moves }
+}
+
+proof fn every_standing_follows_a_change(drafts: [Draft], sent: Int, clause: Str) {
+  require 0 <= sent <= drafts.size
+  claim every earlier in 0..=sent {
+    stood = stood_after(drafts, earlier, clause)
+    stood == Standing {} or any number in changes(drafts, sent, clause) {
+      stood_after(drafts, number, clause) == stood
+    }
+  }
+
+  if sent > 0 { every_standing_follows_a_change(drafts, sent - 1, clause) }
 }
