@@ -55,7 +55,28 @@ pub fn State.visible_ids(self, viewer: SignedIn<Text>) -> List<Text> {
 // Each barred member's id, with their bar.
 pub fn State.bars_on(self, viewer: SignedIn<Text>, deal: Str) -> List<(Text, Bar)> {
   _ = @deal(viewer, deal)
-  @bars.all().under(deal).map(row => (row.key().1, row.value()))
+  @bar_rows(deal)
+}
+
+fn State.bar_rows(self, deal: Str) -> List<(Text, Bar)> {
+  claim result.strictly_sorted((a, b) => a.0 < b.0)
+  claim every member: Text {
+    every bar: Bar {
+      result.has((member, bar)) == (@bars.row((deal, member)) == bar)
+    }
+  }
+
+  keys = @bars.keys_in(:under(deal))
+  prove every key in keys { key.0 == deal }
+  prove every j in 0..keys.size {
+    every i in 0..j { keys[i] < keys[j] }
+  }
+
+  prove every member: Text {
+    @bars.row((deal, member)) is none or keys.has((deal, member))
+  }
+
+  keys.map(key => (key.1, @bars.get(key) else panic("the key was just found")))
 }
 
 // ## Changing

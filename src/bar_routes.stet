@@ -1,9 +1,9 @@
 // The routes with which partners bar members from a deal.
 import json { Json }
-import server/http { Request, Response }
+import server/http { Request, Response, SignedIn }
 import server/verbs { Verbs }
 import ./roles { Partner }
-import ./state { database }
+import ./state { database, State }
 
 pub fn add_routes(edit router: http.Router<Text>) {
   router.read("GET /deals/:deal/bars", list)
@@ -11,11 +11,15 @@ pub fn add_routes(edit router: http.Router<Text>) {
   router.write("DELETE /deals/:deal/bars/:member", lift)
 }
 
-data BarView is Json { member: Text, set_by: Text, set_at: Moment }
-data BarList is Json { bars: List<BarView> }
+pub data BarView is Json { member: Text, set_by: Text, set_at: Moment }
+pub data BarList is Json { bars: List<BarView> }
 
 fn list(partner: Partner, deal: Str) -> BarList {
-  bars = database.state().bars_on(partner.caller, deal)
+  bar_list(database.state().value, partner.caller, deal)
+}
+
+pub fn bar_list(state: State, viewer: SignedIn<Text>, deal: Str) -> BarList {
+  bars = state.bars_on(viewer, deal)
   BarList {
     bars: bars.map(((member, bar)) => BarView { member, set_by: bar.set_by, set_at: bar.set_at }),
   }

@@ -4,7 +4,7 @@ import json { Json }
 import server/http { Request, Response, SignedIn }
 import server/verbs { Verbs }
 import ./deals { Deal, Details, Status }
-import ./state { database }
+import ./state { database, State }
 
 pub fn add_routes(edit router: http.Router<Text>) {
   router.read("GET /deals", list)
@@ -30,22 +30,24 @@ pub fn summary(id: Str, deal: Deal) -> Summary {
   Summary { id, name, kind, counterparty, value, status: deal.status, drafts: deal.drafts.size }
 }
 
-type PageSize = Int where 1 <= it <= 200
-data Wanted is http.Query { before: Text? = none, limit: PageSize = 50 }
+pub type PageSize = Int where 1 <= it <= 200
+pub data Wanted is http.Query { before: Text? = none, limit: PageSize = 50 }
 
-data DealList { deals: List<Summary>, next: Text? }
+pub data DealList { deals: List<Summary>, next: Text? }
 DealList is Json { writes_null = true }
 
 fn list(caller: SignedIn<Text>, request: Request, wanted: Wanted) -> DealList {
-  database.read(request, state => {
-    ids = state.visible_ids(caller)
-      .filter(id => wanted.before is not some(cursor) or id < cursor)
-      .reversed()
-    DealList {
-      deals: ids.first_items(wanted.limit).map(id => summary(id, state.deal(caller, id))),
-      next: if ids.size > wanted.limit { ids[wanted.limit - 1] } else { none },
-    }
-  })
+  database.read(request, state => page(state, caller, wanted))
+}
+
+pub fn page(state: State, viewer: SignedIn<Text>, wanted: Wanted) -> DealList {
+  ids = state.visible_ids(viewer)
+    .filter(id => wanted.before is not some(cursor) or id < cursor)
+    .reversed()
+  DealList {
+    deals: ids.first_items(wanted.limit).map(id => summary(id, state.deal(viewer, id))),
+    next: if ids.size > wanted.limit { ids[wanted.limit - 1] } else { none },
+  }
 }
 
 // A deal can have bars from the start, so that there's no moment when those members could see it.
@@ -59,7 +61,11 @@ fn open(caller: SignedIn<Text>, request: Request, form: NewDeal) -> Response {
 }
 
 fn show(caller: SignedIn<Text>, deal: Str) -> Summary {
-  summary(deal, database.state().deal(caller, deal))
+  summary_of(database.state().value, caller, deal)
+}
+
+pub fn summary_of(state: State, viewer: SignedIn<Text>, deal: Str) -> Summary {
+  summary(deal, state.deal(viewer, deal))
 }
 
 fn correct(caller: SignedIn<Text>, request: Request, deal: Str, details: Details) -> Response {

@@ -7,7 +7,7 @@ import ./deal_routes { summary }
 import ./deals { Deal, Refusal }
 import ./drafts { Draft, Positions, Side, rounds }
 import ./roles { Partner }
-import ./state { database }
+import ./state { database, State }
 
 pub fn add_routes(edit router: http.Router<Text>) {
   router.read("GET /deals/:deal/drafts", list)
@@ -39,7 +39,7 @@ fn about(clause: Str, failure: error.Error) -> error.Error {
   error.with_field(failure, "positions.{clause}")
 }
 
-data DraftView is Json {
+pub data DraftView is Json {
   number: Int,
   round: Int,
   side: Side,
@@ -48,19 +48,21 @@ data DraftView is Json {
   posted_at: Moment,
 }
 
-data DraftList is Json { drafts: List<DraftView> }
+pub data DraftList is Json { drafts: List<DraftView> }
 
 fn list(caller: SignedIn<Text>, request: Request, deal: Str) -> DraftList {
-  database.read(request, state => {
-    posted = state.deal(caller, deal).drafts
-    var views = List<DraftView>()
-    for at, round in rounds(posted) {
-      Draft { side, positions, posted_by, posted_at } = posted[at]
-      views.push(DraftView { number: at + 1, round, side, positions, posted_by, posted_at })
-    }
+  database.read(request, state => draft_list(state, caller, deal))
+}
 
-    DraftList { drafts: views }
-  })
+pub fn draft_list(state: State, viewer: SignedIn<Text>, deal: Str) -> DraftList {
+  posted = state.deal(viewer, deal).drafts
+  var views = List<DraftView>()
+  for at, round in rounds(posted) {
+    Draft { side, positions, posted_by, posted_at } = posted[at]
+    views.push(DraftView { number: at + 1, round, side, positions, posted_by, posted_at })
+  }
+
+  DraftList { drafts: views }
 }
 
 data DraftForm is Json { number: Int, side: Side, positions: Positions }

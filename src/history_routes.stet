@@ -7,7 +7,7 @@ import ./deals { Deal, Outcome }
 import ./drafts { Side, standing }
 import ./moves { Kind, Move, kind_of, moves_on }
 import ./playbook { Clause }
-import ./state { database }
+import ./state { database, State }
 import ./swaps { Swap, swaps_in }
 
 pub fn add_routes(edit router: http.Router<Text>) { router.read("GET /deals/:deal/history", show) }
@@ -42,7 +42,7 @@ table outcome_name(outcome: Outcome) -> Str {
   :abandoned  => "abandoned"
 }
 
-data ClauseHistory {
+pub data ClauseHistory {
   clause: Text,
   ours: Text?,
   theirs: Text?,
@@ -65,18 +65,20 @@ fn clause_history(deal: Deal, id: Str, clause: Clause) -> ClauseHistory {
   }
 }
 
-data History is Json { deal: Summary, clauses: List<ClauseHistory>, swaps: List<Swap> }
+pub data History is Json { deal: Summary, clauses: List<ClauseHistory>, swaps: List<Swap> }
 
 fn show(caller: SignedIn<Text>, request: Request, deal: Str) -> History {
-  database.read(request, state => {
-    (found, playbook) = (state.deal(caller, deal), state.playbook())
-    History {
-      deal: summary(deal, found),
-      clauses: found.clause_ids().map(id => {
-        clause = playbook.get(id) else panic("the playbook keeps every clause that a draft names")
-        clause_history(found, id, clause)
-      }),
-      swaps: swaps_in(found.drafts, playbook),
-    }
-  })
+  database.read(request, state => history(state, caller, deal))
+}
+
+pub fn history(state: State, viewer: SignedIn<Text>, deal: Str) -> History {
+  (found, playbook) = (state.deal(viewer, deal), state.playbook())
+  History {
+    deal: summary(deal, found),
+    clauses: found.clause_ids().map(id => {
+      clause = playbook.get(id) else panic("the playbook keeps every clause that a draft names")
+      clause_history(found, id, clause)
+    }),
+    swaps: swaps_in(found.drafts, playbook),
+  }
 }

@@ -17,6 +17,7 @@ import ./draft_routes
 import ./history_routes
 import ./outcome_routes
 import ./precedent_routes
+import ./privacy
 import ./roles { Role }
 import ./state { database }
 import ./trade_routes

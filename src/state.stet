@@ -1,5 +1,5 @@
 // The stored data, and the rules that every change has to follow.
-part access
+part access, state_proofs
 
 import error
 import uuid

@@ -36,7 +36,7 @@ spec fn deals_trading(
 }
 
 // Whether the trade was made, with just these counts.
-spec fn is_made_in(
+pub spec fn is_made_in(
   trade: Trade,
   seen: [(Text, Deal)],
   similar: Similar,
@@ -97,7 +97,7 @@ fn Wanted.pick(self, take all: List<Trade>) -> List<Trade> {
 }
 
 // How many similar deals there are, and all of their trades.
-fn visible_trades(
+pub fn visible_trades(
   state: State,
   viewer: SignedIn<Text>,
   similar: Similar,
