@@ -1,6 +1,6 @@
 import tasks
 import server/scenarios
-import ./firm { hire, open_deal, post_draft, with_firm }
+import ./firm { hire, negotiate, open_deal, post_draft, with_firm }
 
 with scenarios
 
@@ -85,5 +85,43 @@ test "whatever fails, an acknowledged draft is kept and a retry doesn't record i
       _ = post_draft(root, id, 1, "ours cap=a")
       expect root.get("/deals/{id}").int_at("drafts") == 1
     }
+  })
+}
+
+test "whatever fails, a withdrawal and its retry take back one draft and keep the others" {
+  with_firm(root => {
+    id = negotiate(root, ["ours cap=a", "theirs cap=d"])
+    earlier = root.get("/deals/{id}/drafts").body
+    _ = post_draft(root, id, 3, "ours cap=b")
+
+    reply = simulate(() => root.delete("/deals/{id}/drafts/3"))
+    if reply.end is :status(200) { expect root.get("/deals/{id}/drafts").body == earlier }
+    _ = root.delete("/deals/{id}/drafts/3")
+    expect root.get("/deals/{id}/drafts").body == earlier
+  })
+}
+
+test "when a withdrawal races with the next draft, only one of them happens" {
+  with_firm(root => {
+    id = negotiate(root, ["ours cap=a", "theirs cap=d"])
+    statuses = simulate(only: [], () => tasks.map_index(2, i => {
+      if i == 0 { return root.delete("/deals/{id}/drafts/2").status() }
+      post_draft(root, id, 3, "ours cap=b").status()
+    }))
+
+    saved = root.get("/deals/{id}").int_at("drafts")
+    expect (statuses == [200, 409] and saved == 1) or (statuses == [409, 201] and saved == 3)
+  })
+}
+
+test "a withdrawal that's repeated with its key doesn't take back the corrected draft" {
+  with_firm(root => {
+    id = negotiate(root, ["ours cap=a", "theirs cap=d"])
+    keyed = root.with_header("idempotency-key", "k")
+    _ = keyed.delete("/deals/{id}/drafts/2")
+    _ = post_draft(root, id, 2, "theirs cap=c")
+
+    expect keyed.delete("/deals/{id}/drafts/2").status() == 200
+    expect root.get("/deals/{id}/drafts").text_at("drafts.1.positions.cap") == "c"
   })
 }

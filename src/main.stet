@@ -13,6 +13,7 @@ import ./accounts
 import ./bar_routes
 import ./clause_routes
 import ./deal_routes
+import ./deals
 import ./draft_routes
 import ./history_routes
 import ./outcome_routes
@@ -21,6 +22,9 @@ import ./privacy
 import ./roles { Role }
 import ./state { database }
 import ./trade_routes
+
+// A saved draft is only taken back when someone asks for that.
+claim never uses deals.Deal.withdraw_draft except [draft_routes.withdraw]
 
 fn add_routes(edit router: http.Router<Text>) {
   accounts.add_routes(edit router)
