@@ -48,6 +48,10 @@ pub fn Deal.clause_ids(self) -> List<Text> {
 }
 
 pub fn Deal.has_raised(self, clause: Str) -> Bool {
+  // The reports' claims call this too, so only this claim would notice a mistake in it.
+  claim result
+    == (latest(@drafts, :ours, clause) is not none or latest(@drafts, :theirs, clause) is not none)
+
   @drafts.any(draft => draft.positions.has(clause))
 }
 

@@ -18,6 +18,14 @@ pub Similar is http.Query
 pub Similar is Json
 
 pub fn Similar.includes(self, deal: Details) -> Bool {
+  // The reports' claims call this too, so only this claim would notice a mistake in it.
+  claim result
+    == ((@kind is none or @kind == deal.kind)
+      and (@counterparty is not some(name)
+        or unicode.name_key(name) == unicode.name_key(deal.counterparty))
+      and (@min_value is not some(least) or (deal.value is some(value) and value >= least))
+      and (@max_value is not some(most) or (deal.value is some(value) and value <= most)))
+
   if @kind is some(kind) and deal.kind != kind { return false }
   if @counterparty is some(name) and unicode.name_key(name) != unicode.name_key(deal.counterparty) {
     return false

@@ -7,7 +7,7 @@ import server/http { SignedIn }
 import server/saved_state { Tx }
 import server/store
 import ./deals { Deal, Details }
-import ./drafts { Draft, standing }
+import ./drafts { Draft, latest_match, standing }
 import ./playbook { Clause, Playbook }
 import ./roles { Role }
 
@@ -23,7 +23,11 @@ pub State is store.Tables
 
 pub const database = saved_state.Database<State>.new()
 
-pub fn State.playbook(self) -> Playbook { @clauses.all().to_map() }
+pub fn State.playbook(self) -> Playbook {
+  claim every id: Text { identical(result.get(id), @clauses.row(id)) }
+
+  @clauses.all().to_map()
+}
 
 // Every position in a saved draft is in the playbook. The reports rely on that.
 pub spec fn State.is_valid(self) -> Bool {
@@ -54,6 +58,9 @@ fn is_one_longer(longer: [Draft], shorter: [Draft]) -> Bool {
 }
 
 fn is_all_settled(posted: [Draft]) -> Bool {
+  claim result
+    == (posted.last() is some(last) and every id, _ in last.positions { latest_match(posted, id) })
+
   last = posted.last() else return false
   every id, _ in last.positions { standing(posted, id).is_settled() }
 }
