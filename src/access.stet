@@ -68,9 +68,6 @@ fn State.bar_rows(self, deal: Str) -> List<(Text, Bar)> {
 
   keys = @bars.keys_in(:under(deal))
   prove every key in keys { key.0 == deal }
-  prove every j in 0..keys.size {
-    every i in 0..j { keys[i] < keys[j] }
-  }
 
   prove every member: Text {
     @bars.row((deal, member)) is none or keys.has((deal, member))

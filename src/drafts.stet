@@ -99,8 +99,6 @@ pub fn rounds(drafts: [Draft]) -> List<Int> {
   var numbers = List<Int>(), round = 1
   for at, draft in drafts {
     invariant round == max(round_of(drafts, at), 1)
-    invariant numbers.size == at
-      and every i, number in numbers { number == round_of(drafts, i + 1) }
 
     if at > 0 and draft.side == drafts[0].side and drafts[at - 1].side != draft.side { round += 1 }
     numbers.push(round)

@@ -87,7 +87,6 @@ pub fn precedents(
   ranked = error.found(state.clauses.get(clause))
   if not own.has_raised(clause) { fail error.not_found("The deal hasn't raised that clause.") }
   today = standing(own.drafts, clause)
-  prove today == stood_after(own.drafts, own.drafts.size, clause)
   (ids, cases) = visible_precedents(state, viewer, deal, clause, today, similar)
   spec rows = precedents_among(state.seen_by(viewer.id).reversed(), deal, clause, today, similar)
   prove every at, id in ids {

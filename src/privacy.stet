@@ -119,7 +119,6 @@ pub fn trades_are_same(
 
   proof same_deals_are_seen(a, b, viewer.id)
 
-  // Both states have the same trades, and there's only one way to order them.
   playbook = a.playbook()
   (_, made_in_a) = trade_routes.visible_trades(a, viewer, similar, playbook) catch _ {
     return proof_only(false)
@@ -129,6 +128,7 @@ pub fn trades_are_same(
     return proof_only(false)
   }
 
+  // Both states have the same trades, and there's only one way to order them.
   prove every trade in made_in_a { made_in_b.has(trade) }
   prove every trade in made_in_b { made_in_a.has(trade) }
   proof same_members_sorted(made_in_a, made_in_b, comes_before)

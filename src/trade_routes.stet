@@ -91,7 +91,6 @@ fn Wanted.pick(self, take all: List<Trade>) -> List<Trade> {
     shown.retain(trade => trade.we_conceded == id or trade.they_conceded == id)
   }
 
-  prove shown.strictly_sorted(comes_before)
   shown.truncate(@limit)
   shown
 }

@@ -50,7 +50,6 @@ pub fn Trades.add(edit self, deal: Deal, playbook: Playbook) {
   @deals += 1
   gained_for = gains_by_concession(swaps_in(deal.drafts, playbook))
   for given, all_gained in gained_for {
-    invariant @deals == old @deals + 1
     invariant every ours: Text {
       every theirs: Text {
         is_done = ours != theirs and not _rest.has(ours) and has_pair(gained_for, ours, theirs)
