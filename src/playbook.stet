@@ -45,6 +45,9 @@ pub fn Clause.rank(self, id: Str) -> Size? {
 // Drafts name positions by id, so a revision may add, reword and reorder them, but not drop one.
 // Dropping only the unused ones would reveal what's used in deals that the caller can't see.
 pub fn Clause.keeps_positions_of(self, earlier: Clause) -> Bool {
+  // The rule on saved data calls this too, so only this claim would notice a mistake in it.
+  claim result == every position in earlier.positions { @lists(position.id) }
+
   earlier.positions.all(position => @rank(position.id) is not none)
 }
 

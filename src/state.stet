@@ -44,15 +44,6 @@ spec fn State.knows_positions(self, draft: Draft) -> Bool {
   }
 }
 
-pub proof fn agreed_positions_are_listed(state: State, member: Str, id: Str, clause: Clause) {
-  require state.is_valid() and identical(state.clauses.row(id), some(clause))
-  claim every (_, deal) in state.seen_by(member) {
-    deal.ending(id) is not :agreed(position) or clause.lists(position)
-  }
-}
-
-pub proof fn new_state_is_valid() { claim State {}.is_valid() }
-
 fn is_one_longer(longer: [Draft], shorter: [Draft]) -> Bool {
   longer.size == shorter.size + 1 and longer[..shorter.size] == shorter
 }

@@ -1,5 +1,14 @@
-// What privacy.stet needs to know about the private tables. None of this runs.
+// What other modules' proofs need to know about the private tables. None of this runs.
 part of state
+
+pub proof fn agreed_positions_are_listed(state: State, member: Str, id: Str, clause: Clause) {
+  require state.is_valid() and identical(state.clauses.row(id), some(clause))
+  claim every (_, deal) in state.seen_by(member) {
+    deal.ending(id) is not :agreed(position) or clause.lists(position)
+  }
+}
+
+pub proof fn new_state_is_valid() { claim State {}.is_valid() }
 
 // Whether two states differ only in deals that the member is barred from: in what those hold, in
 // who else is barred from them, or in whether they exist at all.
