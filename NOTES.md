@@ -13,6 +13,9 @@ SPEC.md is a brief, so these were decided here. The owner may want another answe
   lawyer gets precedents and trades.
 - **Which ranking applies to an old deal?** Today's. Reordering a clause's positions changes which
   past moves count as concessions, but never what was agreed.
+- **Is a withdrawn draft lost, in the sense of rule 6?** No: any lawyer may take back an open deal's
+  last draft, and no copy is kept. A withdrawal names only a number. So if it's sent again without
+  an `idempotency-key`, or by a colleague, after the corrected draft is in, it takes back that one.
 
 ## Rules that must always hold
 1. Each deal counts exactly once in a clause's totals, however many drafts it took.
@@ -22,6 +25,9 @@ SPEC.md is a brief, so these were decided here. The owner may want another answe
 5. Only a partner changes the firm's list of positions, or who is barred from an existing deal.
 6. A draft that I was told is saved is never lost or recorded twice, and a closed deal's drafts
    don't change.
+7. No reply depends on a deal that I'm barred from.
+8. A deal is signed only when every clause is settled.
+9. Every position in a saved draft is in the playbook.
 
 ## Other rules
 - Every member sees and may work on every deal that they aren't barred from. A bar binds partners

@@ -75,23 +75,49 @@ memory peaked at 750 MB.
 
 ## What's proved, and what isn't
 
-**Proved,** for calls that return, taking the store library's word for its tables:
+**Proved,** for calls that return, taking the store library's word for its tables.
+
+Of one deal:
 - A clause is settled exactly when both sides' latest positions match.
 - A deal's outcome on a clause is agreement exactly when the deal is signed and the clause is settled.
-- In the outcomes report, `totals.deals` is exactly the number of similar deals that raised the clause
-  and that the caller isn't barred from, and `totals.agreed` is those of them that were agreed.
-  Which deals are similar is only tested.
-- The lookup that gives routes a deal refuses a barred member, and the list that reports walk has
-  just the deals that the member isn't barred from. That each route passes them its caller is only tested.
-- No route changes a deal for someone who's barred from it.
-- Adding a draft only succeeds on an open deal and with the next number, and keeps the earlier drafts.
+- Its moves on a clause are just the drafts that changed a side's position, each in its right round.
+- Adding a draft, withdrawing the last one, signing and abandoning each succeed exactly when they're
+  allowed, and leave the other drafts as they were.
 
-**Checked at every change,** and tested: only a partner changes the playbook or an existing deal's
-bars, no position is dropped, and a closed deal's drafts stay as they are.
+Of every route that saves:
+- A change can add one draft to the end of an open deal, or take its last one away, and can't alter
+  a deal's drafts in any other way. No deal is deleted.
+- A deal is only signed when every clause of its last draft is settled.
+- No clause or position is dropped, and every position in a saved draft is in the playbook.
+- Nobody changes a deal that they're barred from, or sets or lifts their own bar.
 
-**Only tested:** the kinds of move, swaps, rounds, counts by position, openings, precedents and trades,
-with the reports' main counts compared against a plain model; roles and sign-in; that a barred member
-can't tell that the deal exists; and that drafts survive races, crashes and a failing disk.
+Of the reports, which cover just the similar deals that the caller isn't barred from:
+- Outcomes and precedents count each such deal once, if it raised the clause or once stood at today's
+  two positions. `agreed_at`, `typical`, an opening's `held` and the rounds come from just the agreed
+  ones, and are right. In the outcomes report's `totals`, `agreed_at` adds up to `agreed`.
+- Trades count each such deal once for each pair that it swapped, and `signed` counts the signed
+  ones. The list is in order, and leaves out only what `clause` and `limit` rule out. Finding a deal's
+  swaps is only tested.
+
+Of bars (src/privacy.stet):
+- No reply or refusal of the eight GET routes that read deals depends on a deal that the caller is
+  barred from, or on whether it exists.
+
+**Where the proofs stop.** The claims on replies are about the functions that the handlers call. That
+a handler passes on its real caller and inputs, and the JSON that it sends, are only tested. A new GET
+route isn't covered until it's added to src/privacy.stet. Nothing is proved about how long a reply
+takes, and a report does take longer when there are more barred deals. Two spellings of a
+counterparty match if the Unicode library says so. That saved positions are in the playbook, and so
+that `agreed_at` adds up, is proved for a data folder that started empty, and isn't checked on loading.
+
+**Checked at every change,** and tested: only a partner changes the playbook, an existing deal's bars
+or a closed deal's status.
+
+**Only tested:** which concessions make a swap, and the kind of each move, apart from when it's a
+reopening and that a concession gives ground; the moves that are shown for a precedent; roles and
+sign-in; that replies to writes don't reveal a barred deal; and that drafts survive races, crashes
+and a failing disk. Each deal's history and all three reports are compared whole against a plain
+model, with filters, bars, late clauses, withdrawals, resumed deals and a reordered playbook.
 
 An admin issues invitation codes, so could sign in as a lawyer or partner, or invent one. Bars don't
 hold against an admin who does that, or anyone who can read the data folder.
