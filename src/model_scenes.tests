@@ -1,5 +1,4 @@
 // Plays the same negotiations on the server and on the plain model, and compares whole replies.
-import arrays
 import json
 import random
 import server/scenarios { TestClient, kill, start, wait }
@@ -214,7 +213,10 @@ test "the reports agree with the model" (stories: [Story; 5], later: LaterSteps)
 }
 
 fn random_edit(edit rng: random.Rng) -> Edit {
-  Edit { is_ours: rng.below(2) == 0, picks: arrays.map([0; 3], _ => Pick.of(rng.below(4))) }
+  Edit {
+    is_ours: rng.below(2) == 0,
+    picks: [Pick.of(rng.below(4)), Pick.of(rng.below(4)), Pick.of(rng.below(4))],
+  }
 }
 
 fn random_stories(edit rng: random.Rng, count: Int) -> List<Story> {
