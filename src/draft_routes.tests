@@ -125,3 +125,15 @@ test "a withdrawal that's repeated with its key doesn't take back the corrected 
     expect root.get("/deals/{id}/drafts").text_at("drafts.1.positions.cap") == "c"
   })
 }
+
+test "a colleague's late withdrawal doesn't take back the corrected draft" {
+  with_firm(root => {
+    lee = hire(root, "lee").client
+    id = negotiate(root, ["ours cap=a", "theirs cap=d"])
+    expect root.delete("/deals/{id}/drafts/2").status() == 200
+    expect post_draft(root, id, 2, "theirs cap=c").status() == 201
+
+    expect lee.delete("/deals/{id}/drafts/2").status() == 409
+    expect root.get("/deals/{id}/drafts").text_at("drafts.1.positions.cap") == "c"
+  })
+}
