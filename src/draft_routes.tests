@@ -1,5 +1,5 @@
 import tasks
-import server/scenarios
+import server/scenarios { TestClient }
 import ./firm { hire, negotiate, open_deal, post_draft, with_firm }
 
 with scenarios
@@ -135,5 +135,36 @@ test "a colleague's late withdrawal doesn't take back the corrected draft" {
 
     expect lee.delete("/deals/{id}/drafts/2").status() == 409
     expect root.get("/deals/{id}/drafts").text_at("drafts.1.positions.cap") == "c"
+  })
+}
+
+// The path that withdraws the last draft, for a lawyer who has just read the list.
+fn withdrawal_of_last(lawyer: TestClient, deal: Str) -> Text {
+  number = lawyer.get("/deals/{deal}/drafts").int_at("drafts.size")
+  "/deals/{deal}/drafts/{number}"
+}
+
+type Step = post | withdraw_now | send_late(u8)
+type Steps = List<Step> where it.size <= 30
+
+// Each draft gets a withdrawal as it's posted, which may be sent at any time, and more than once.
+test "a withdrawal takes back the draft that its sender saw, and no other" (steps: Steps) {
+  with_firm(root => {
+    id = open_deal(root, "Hosting")
+    var withdrawals = List<Text>(), kept = List<Size>()  // `kept` has indexes of `withdrawals`.
+    for step in steps {
+      if step is :post or kept.is_empty() {
+        expect post_draft(root, id, kept.size + 1, "ours cap=a").status() == 201
+        kept.push(withdrawals.size)
+        withdrawals.push(withdrawal_of_last(root, id))
+        continue
+      }
+
+      last = kept[kept.size - 1]
+      meant = if step is :send_late(pick) { Int(pick) % withdrawals.size } else { last }
+      expect root.delete(withdrawals[meant]).status() == if meant == last { 200 } else { 409 }
+      if meant == last { _ = kept.pop() }
+      expect root.get("/deals/{id}").int_at("drafts") == kept.size
+    }
   })
 }
