@@ -14,8 +14,9 @@ SPEC.md is a brief, so these were decided here. The owner may want another answe
 - **Which ranking applies to an old deal?** Today's. Reordering a clause's positions changes which
   past moves count as concessions, but never what was agreed.
 - **Is a withdrawn draft lost, in the sense of rule 6?** No: any lawyer may take back an open deal's
-  last draft, and no copy is kept. A withdrawal names only a number. So if it's sent again without
-  an `idempotency-key`, or by a colleague, after the corrected draft is in, it takes back that one.
+  last draft, and no copy is kept.
+- **Should posting a draft name its version too?** It doesn't. So if a post is sent again without an
+  `idempotency-key` after that draft was withdrawn, and before it's replaced, the draft comes back.
 
 ## Rules that must always hold
 1. Each deal counts exactly once in a clause's totals, however many drafts it took.

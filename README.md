@@ -47,7 +47,8 @@ Bodies are JSON, and an error is `{"error", "message"}`, often with a `field`. T
 | `GET /deals?limit&before` | lawyer | Lists deals, newest first. Pass a page's `next` as `before` |
 | `GET /deals/:deal`, `PUT /deals/:deal` | lawyer | Shows or corrects a deal's details |
 | `POST /deals/:deal/drafts` `{number, side, positions}` | lawyer | Records the next draft, from `ours` or `theirs` |
-| `GET /deals/:deal/drafts`, `DELETE /deals/:deal/drafts/:number` | lawyer | Lists the drafts, or withdraws the last |
+| `GET /deals/:deal/drafts` | lawyer | Lists the drafts. One that replaced a withdrawn draft has the next `version` |
+| `DELETE /deals/:deal/drafts/:number?version` | lawyer | Withdraws the last draft, if it has that `version`, which is 1 if it's left out |
 | `POST /deals/:deal/sign`, `POST /deals/:deal/abandon` | lawyer | Closes a deal |
 | `POST /deals/:deal/resume` | partner | Opens it again |
 | `GET /deals/:deal/bars`, `PUT` or `DELETE /deals/:deal/bars/:member` | partner | Lists, sets or lifts bars |
@@ -83,6 +84,7 @@ Of one deal:
 - Its moves on a clause are just the drafts that changed a side's position, each in its right round.
 - Adding a draft, withdrawing the last one, signing and abandoning each succeed exactly when they're
   allowed, and leave the other drafts as they were.
+- A withdrawal has to name the draft's version, and that version is never used again for its number.
 
 Of every route that saves:
 - A change can add one draft to the end of an open deal, or take its last one away, and can't alter

@@ -18,9 +18,17 @@ pub type Deal {
   pub details: Details,
   pub readonly status: Status = :open,
   pub readonly drafts: List<Draft> = [],
+  versions: Map<Int, Int> = Map(),  // by draft number, once that number has been withdrawn
 }
   // Nothing but a withdrawal loses or alters a draft.
   claim every method except [withdraw_draft] { (old @drafts).is_prefix_of(@drafts) }
+
+  // No version comes back, so a withdrawal that has been done can't take another draft.
+  claim every method {
+    every number: Int {
+      ((old @versions).get(number) else 1) <= (@versions.get(number) else 1)
+    }
+  }
 
 pub Deal is store.Row
 pub Deal is Equal
@@ -29,6 +37,7 @@ pub type Refusal =
   | closed
   | not_next_draft(Int)  // the number that the next draft has to have
   | not_last_draft
+  | other_version
   | too_many_drafts
   | no_drafts
   | unknown_position(Text)  // This and the rest hold a clause's id.
@@ -36,6 +45,9 @@ pub type Refusal =
   | unsettled(Text)
 
 pub fn Deal.new(details: Details) -> Deal { Deal { details } }
+
+// Tells a draft from the withdrawn ones that had its number.
+pub fn Deal.version_of(self, number: Int) -> Int { @versions.get(number) else 1 }
 
 // The clauses that have been raised. The last draft has them all.
 pub fn Deal.clause_ids(self) -> List<Text> {
@@ -85,13 +97,19 @@ pub fn Deal.add_draft(edit self, number: Int, draft: Draft, playbook: Playbook) 
 }
 
 // Takes back the last draft, so that a mistake can be corrected.
-pub fn Deal.withdraw_draft(edit self, number: Int) {
-  claim succeeds == (old @status is :open and 1 <= number == (old @drafts).size)
+pub fn Deal.withdraw_draft(edit self, number: Int, version: Int) {
+  claim succeeds
+    == (old @status is :open
+      and 1 <= number == (old @drafts).size
+      and version == (old self).version_of(number))
+  claim if succeeds { @version_of(number) > version }
   claim identical(@drafts, if succeeds { (old @drafts)[..number - 1] } else { old @drafts })
   claim @status == old @status
 
   if @status is not :open { fail Refusal.closed }
   if @drafts.is_empty() or number != @drafts.size { fail Refusal.not_last_draft }
+  if version != @version_of(number) { fail Refusal.other_version }
+  @versions[number] = version + 1
   _ = @drafts.pop()
 }
 

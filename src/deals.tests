@@ -28,10 +28,11 @@ test "a deal has at most 200 drafts" {
 
 test "only the last draft can be withdrawn" {
   var hosting = deal(settled), empty = deal([])
-  expect hosting.withdraw_draft(each(0, 1, 3)) fails Refusal.not_last_draft
-  expect empty.withdraw_draft(0) fails Refusal.not_last_draft
-  hosting.withdraw_draft(2)
-  expect hosting == deal(["ours cap=b"])
+  expect hosting.withdraw_draft(each(0, 1, 3), 1) fails Refusal.not_last_draft
+  expect empty.withdraw_draft(0, 1) fails Refusal.not_last_draft
+  expect hosting.withdraw_draft(2, each(0, 2)) fails Refusal.other_version
+  hosting.withdraw_draft(2, 1)
+  expect hosting == Deal { ..deal(["ours cap=b"]), versions: Map.of_pairs([(2, 2)]) }
 }
 
 test "a deal can't be signed until every clause is settled" {
@@ -43,7 +44,7 @@ test "a deal can't be signed until every clause is settled" {
 test "a closed deal doesn't change until it's resumed" {
   var closed = deal(settled, each(Status.signed, Status.abandoned))
   expect add(edit closed, 3, "ours cap=a") fails Refusal.closed
-  expect closed.withdraw_draft(2) fails Refusal.closed
+  expect closed.withdraw_draft(2, 1) fails Refusal.closed
   expect closed.sign() fails Refusal.closed
   expect closed.abandon() fails Refusal.closed
 

@@ -25,6 +25,8 @@ fn to_error(refusal: Refusal) -> error.Error {
       error.conflict("The next draft is number {next}.", code: "not_next_draft")
     :not_last_draft =>
       error.conflict("Only the last draft can be withdrawn.", code: "not_last_draft")
+    :other_version =>
+      error.conflict("That isn't the draft's current version.", code: "other_version")
     :too_many_drafts => error.conflict("The deal has too many drafts.", code: "too_many_drafts")
     :no_drafts => error.conflict("The deal has no drafts.", code: "no_drafts")
     :unknown_position(id) =>
@@ -41,6 +43,7 @@ fn about(clause: Str, failure: error.Error) -> error.Error {
 
 pub data DraftView is Json {
   number: Int,
+  version: Int,
   round: Int,
   side: Side,
   positions: Positions,
@@ -55,11 +58,12 @@ fn list(caller: SignedIn<Text>, request: Request, deal: Str) -> DraftList {
 }
 
 pub fn draft_list(state: State, viewer: SignedIn<Text>, deal: Str) -> DraftList {
-  posted = state.deal(viewer, deal).drafts
+  found = state.deal(viewer, deal)
   var views = List<DraftView>()
-  for at, round in rounds(posted) {
-    Draft { side, positions, posted_by, posted_at } = posted[at]
-    views.push(DraftView { number: at + 1, round, side, positions, posted_by, posted_at })
+  for at, round in rounds(found.drafts) {
+    Draft { side, positions, posted_by, posted_at } = found.drafts[at]
+    (number, version) = (at + 1, found.version_of(at + 1))
+    views.push(DraftView { number, version, round, side, positions, posted_by, posted_at })
   }
 
   DraftList { drafts: views }
@@ -85,8 +89,16 @@ fn post(caller: SignedIn<Text>, request: Request, deal: Str, form: DraftForm) ->
   })
 }
 
-fn withdraw(caller: SignedIn<Text>, request: Request, deal: Str, number: Int) -> Response {
-  apply(caller, request, deal, stored => stored.withdraw_draft(number))
+data Withdrawal is http.Query { version: Int = 1 }
+
+fn withdraw(
+  caller: SignedIn<Text>,
+  request: Request,
+  deal: Str,
+  number: Int,
+  wanted: Withdrawal,
+) -> Response {
+  apply(caller, request, deal, stored => stored.withdraw_draft(number, wanted.version))
 }
 
 fn sign(caller: SignedIn<Text>, request: Request, deal: Str) -> Response {

@@ -1,5 +1,5 @@
 import tasks
-import server/scenarios { TestClient }
+import server/scenarios { TestClient, kill, start }
 import ./firm { hire, negotiate, open_deal, post_draft, with_firm }
 
 with scenarios
@@ -133,6 +133,8 @@ test "a colleague's late withdrawal doesn't take back the corrected draft" {
     expect root.delete("/deals/{id}/drafts/2").status() == 200
     expect post_draft(root, id, 2, "theirs cap=c").status() == 201
 
+    kill()
+    start([])
     expect lee.delete("/deals/{id}/drafts/2").status() == 409
     expect root.get("/deals/{id}/drafts").text_at("drafts.1.positions.cap") == "c"
   })
@@ -140,8 +142,9 @@ test "a colleague's late withdrawal doesn't take back the corrected draft" {
 
 // The path that withdraws the last draft, for a lawyer who has just read the list.
 fn withdrawal_of_last(lawyer: TestClient, deal: Str) -> Text {
-  number = lawyer.get("/deals/{deal}/drafts").int_at("drafts.size")
-  "/deals/{deal}/drafts/{number}"
+  posted = lawyer.get("/deals/{deal}/drafts")
+  number = posted.int_at("drafts.size")
+  "/deals/{deal}/drafts/{number}?version={posted.int_at("drafts.{number - 1}.version")}"
 }
 
 type Step = post | withdraw_now | send_late(u8)

@@ -13,6 +13,7 @@ pub data Matter {
   value: Int? = none,
   status: Text = "open",
   papers: List<Paper> = [],
+  withdrawn: List<Int> = [],  // the number of each paper that was taken back
 }
 
 // Each clause's positions, best first.

@@ -66,9 +66,13 @@ fn Firm.post(edit self, at: Int, paper: Paper) {
 fn Firm.withdraw(edit self, at: Int) {
   edit matter = @matters[at]
   is_allowed = matter.status == "open" and not matter.papers.is_empty()
-  reply = @root.delete("/deals/{matter.id}/drafts/{matter.papers.size}")
+  number = matter.papers.size
+  version = matter.withdrawn.count(earlier => earlier == number) + 1
+  reply = @root.delete("/deals/{matter.id}/drafts/{number}?version={version}")
   expect reply.status() == if is_allowed { 200 } else { 409 }
-  if is_allowed { _ = matter.papers.pop() }
+  if not is_allowed { return }
+  _ = matter.papers.pop()
+  matter.withdrawn.push(number)
 }
 
 fn Firm.set_status(edit self, at: Int, action: Str, status: Str) {
