@@ -57,6 +57,20 @@ test "a new invitation replaces an expired code or a lost password" {
   })
 }
 
+test "a dismissed admin can't get back in with a code that they issued" {
+  with_server(() => {
+    root = firm.log_in("root")
+    (ada, pat) = (hire(root, "ada", "admin"), hire(root, "pat", "partner"))
+    code = ada.client.post("/members/{pat.id}/invitation", "").text_at("code")
+    expect firm.set_access(root, ada.id, "admin", is_disabled: true).status() == 200
+
+    form = json.object().put("code", code).put("password", "ada's choice")
+    expect anonymous().post("/join", form.finish()).status() == 403
+    expect anonymous().post("/login", `{"name":"pat","password":"ada's choice"}`).status() == 401
+    expect firm.join(root.post("/members/{pat.id}/invitation", "")).get("/members").status() == 200
+  })
+}
+
 test "changing a password takes the old one" {
   with_server(() => {
     root = firm.log_in("root")
