@@ -71,6 +71,68 @@ test "a dismissed admin can't get back in with a code that they issued" {
   })
 }
 
+type Pick = Int where 0 <= it <= 1
+
+type Step =
+  | invite(admin: Pick, invitee: Pick)
+  | demote(Pick)
+  | dismiss(Pick)
+  | restore(Pick)
+  | join(u8)
+
+type Steps = List<Step> where it.size <= 20
+
+data Issued { code: Text, admin: Pick, invitee: Pick, is_used: Bool = false }
+
+test "a code works just while it's the newest, unused, and its issuer is an admin" (steps: Steps) {
+  with_server(() => {
+    root = firm.log_in("root")
+    var admins = [hire(root, "admin0", "admin"), hire(root, "admin1", "admin")]
+    var is_admin = [true, true]
+    var invitee_ids = Map<Int, Text>(), issued = List<Issued>()
+
+    // Every run begins with two codes, and ends by trying each code.
+    most_codes = 2 + steps.count(step => step is :invite(_, _))
+    last_tries = List.filled_by(most_codes, at => Step.join(u8(at)))
+    for step in [Step.invite(0, 0), Step.invite(1, 1)] + steps + last_tries {
+      match step {
+        :invite(admin, invitee) => if is_admin[admin] {
+          reply = if invitee_ids.get(invitee) is some(id) {
+            admins[admin].client.post("/members/{id}/invitation", "")
+          } else {
+            admins[admin].client.post(
+              "/members",
+              json.object().put("name", "lawyer{invitee}").finish(),
+            )
+          }
+
+          invitee_ids[invitee] = reply.text_at("id")
+          issued.push(Issued { code: reply.text_at("code"), admin, invitee })
+        }
+        :demote(admin) | :dismiss(admin) => {
+          role = if step is :demote(_) { "partner" } else { "admin" }
+          expect firm.set_access(root, admins[admin].id, role, step is :dismiss(_)).status() == 200
+          is_admin[admin] = false
+        }
+        :restore(admin) => {
+          expect firm.set_access(root, admins[admin].id, "admin").status() == 200
+          admins[admin].client = firm.log_in("admin{admin}")
+          is_admin[admin] = true
+        }
+        :join(pick) => {
+          at = Int(pick) % issued.size
+          Issued { code, admin, invitee, is_used } = copy issued[at]
+          is_newest = issued[at + 1..].all(later => later.invitee != invitee)
+          works = is_newest and not is_used and is_admin[admin]
+          form = json.object().put("code", code).put("password", "a new password")
+          expect anonymous().post("/join", form.finish()).status() == if works { 204 } else { 403 }
+          if works { issued[at].is_used = true }
+        }
+      }
+    }
+  })
+}
+
 test "changing a password takes the old one" {
   with_server(() => {
     root = firm.log_in("root")
