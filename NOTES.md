@@ -33,6 +33,8 @@ SPEC.md is a brief, so these were decided here. The owner may want another answe
 ## Other rules
 - Every member sees and may work on every deal that they aren't barred from. A bar binds partners
   and admins too, and a barred deal gets 404.
+- An invitation code works once, within a week, and only while the admin who issued it is still an
+  admin and isn't dismissed.
 - Nobody can bar themselves, so a deal is never barred to everyone.
 - A clause's id, a position's id and a deal's kind are 1 to 40 lower-case letters, digits or hyphens.
 - A clause's positions can be added to, reworded and reordered, but no position or clause is removed.

@@ -10,7 +10,7 @@ import server/password_reset
 import server/saved_state { Tx }
 import server/verbs { Verbs }
 import ./roles { Admin, Role }
-import ./state { database }
+import ./state { database, State }
 
 pub fn add_routes(edit router: http.Router<Text>) {
   router.read("GET /members", list)
@@ -44,21 +44,22 @@ fn list(_: SignedIn<Text>) -> MemberList {
 data Invitation is Json { name: Text }
 
 fn invite(admin: Admin, request: Request, form: Invitation) -> Response {
-  database.write(request, admin, (_, tx) => issue_code(edit tx, admin, form.name))
+  database.write(request, admin, (state, tx) => issue_code(edit state, edit tx, admin, form.name))
 }
 
 // For someone who has lost their password, or whose code has expired.
 fn invite_again(admin: Admin, request: Request, member: Str) -> Response {
-  database.write(request, admin, (_, tx) => {
+  database.write(request, admin, (state, tx) => {
     name = error.found(tx.members.get(member)).name
     members.set_password(edit tx, member, members.no_password(), members.as_staff(admin), database)
-    issue_code(edit tx, admin, name)
+    issue_code(edit state, edit tx, admin, name)
   })
 }
 
-fn issue_code(edit tx: Tx, admin: Admin, name: Str) -> Response {
+fn issue_code(edit state: State, edit tx: Tx, admin: Admin, name: Str) -> Response {
   code = auth.new_token()
   member = password_reset.invite_by_hand(edit tx, name, code, members.as_staff(admin), database)
+  state.inviters.put(member.id, tx.user_id)
   http.json_of(201, view(member)).with_token("code", code)
 }
 
@@ -87,7 +88,19 @@ fn set_access(admin: Admin, request: Request, member: Str, form: Access) -> Resp
 data Joining is Json { code: Text, password: account.Password }
 
 fn join(_: Anyone<NoLimit>, request: Request, form: Joining) -> Response {
-  password_reset.finish(request, form.code, form.password, database, (_, _) => http.empty(204))
+  password_reset.finish(request, form.code, form.password, database, (draft, member) => {
+    if not is_inviter_an_admin(draft.state, draft.tx, member.id) {
+      fail error.new(403, "Ask an admin for a new code.", code: "bad_code")
+    }
+
+    http.empty(204)
+  })
+}
+
+// Whoever issued a code has seen it, so it mustn't outlast their own access.
+fn is_inviter_an_admin(state: State, tx: Tx, member: Str) -> Bool {
+  id = state.inviters.get(member) else return false
+  tx.members.get(id) is some(inviter) and inviter.role >= Role.admin.level and not inviter.disabled
 }
 
 fn log_in(_: Anyone<NoLimit>, request: Request) -> Response {

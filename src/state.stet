@@ -16,7 +16,8 @@ pub data Bar { set_by: Text, set_at: Moment }
 pub type State {
   pub clauses: store.Table<Text, Clause> = store.Table(),
   deals: store.Table<Text, Deal> = store.Table(),
-  bars: store.Table<(Text, Text), Bar> = store.Table(),  // by deal and member
+  bars: store.Table<(Text, Text), Bar> = store.Table(),   // by deal and member
+  pub inviters: store.Table<Text, Text> = store.Table(),  // who issued each member's newest code
 }
 
 pub State is store.Tables
@@ -61,7 +62,8 @@ pub State is saved_state.Stored {
 
   // Routes refuse these things themselves. If one forgets, its change isn't saved.
   fn rules(before: State, after: State, edit tx: Tx) {
-    State { clauses, deals, bars } = after  // A new table won't compile until it's listed here.
+    // A new table won't compile until it's listed here.
+    State { clauses, deals, bars, inviters } = after
     is_partner = tx.role >= Role.partner.level
 
     by_partner = clauses.all_changes(before.clauses, (_, _, _) => is_partner)
@@ -122,6 +124,10 @@ pub State is saved_state.Stored {
     bars_others = bars.all_changes(before.bars, ((_, member), _, _) => member != tx.user_id)
     kept_others = tx.keeps_rule("nobody sets or lifts their own bar", bars_others)
     proved require kept_others
+
+    names_issuer = inviters.all_changes(before.inviters, (_, _, issuer) => issuer == tx.user_id)
+    kept_issuer = tx.keeps_rule("a code is recorded under whoever issued it", names_issuer)
+    proved require kept_issuer
 
     if not tx.skips_proof {
       proved require if before.is_valid() { after.is_valid() }

@@ -96,3 +96,8 @@ test "nobody sets or lifts their own bar" {
   expect is_allowed("pat", :partner, state => state.bars.put(("open", "lee"), bar()))
   expect not is_allowed("pat", :partner, state => state.bars.put(("open", "pat"), bar()))
 }
+
+test "a code is recorded under whoever issued it" {
+  expect is_allowed("ada", :admin, state => state.inviters.put("lee", "ada"))
+  expect not is_allowed("ada", :admin, state => state.inviters.put("lee", "root"))
+}
