@@ -99,6 +99,7 @@ pub fn State.change_deal<E>(edit self, tx: Tx, id: Str, change: fn(edit Deal) fa
 
 pub fn State.add_bar(edit self, edit tx: Tx, deal: Str, member: Str) {
   _ = @visible_deal(tx.user_id, deal)
+  tx.allow_when_full()  // A full store still serves reads, so a bar can't wait for room.
 
   // A repeat of one of their earlier writes would otherwise get its stored reply.
   if not @is_barred(member, deal) { tx.withhold_stored_responses(member) }
