@@ -74,7 +74,7 @@ pub fn Deal.add_draft(edit self, number: Int, draft: Draft, playbook: Playbook) 
       and number == (old @drafts).size + 1
       and number <= 200
       and (every id, position in draft.positions {
-        playbook.get(id) is some(clause) and clause.lists(position)
+        playbook.get(id) is some(ranks) and ranks.has(position)
       })
       and ((old @drafts).last() is not some(last)
         or every id, _ in last.positions { draft.positions.has(id) }))
@@ -85,7 +85,7 @@ pub fn Deal.add_draft(edit self, number: Int, draft: Draft, playbook: Playbook) 
   if number != @drafts.size + 1 { fail Refusal.not_next_draft(@drafts.size + 1) }
   if number > max_drafts { fail Refusal.too_many_drafts }
   for id, position in draft.positions {
-    if playbook.get(id)?.rank(position) is none { fail Refusal.unknown_position(id) }
+    if playbook.get(id)?.find(position) is none { fail Refusal.unknown_position(id) }
   }
 
   // Guessing at a clause that was left out could make it look settled.

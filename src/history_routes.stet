@@ -6,7 +6,7 @@ import ./deal_routes { Summary, summary }
 import ./deals { Deal, Outcome }
 import ./drafts { Side, standing }
 import ./moves { Kind, Move, kind_of, moves_on }
-import ./playbook { Clause }
+import ./playbook { Ranks }
 import ./state { database, State }
 import ./swaps { Swap, swaps_in }
 
@@ -24,12 +24,12 @@ pub data MoveView {
 
 pub MoveView is Json { writes_null = true }
 
-pub fn move_view(clause: Clause, move: Move) -> MoveView {
+pub fn move_view(ranks: Ranks, move: Move) -> MoveView {
   MoveView {
     draft: move.draft,
     round: move.round,
     side: move.side,
-    kind: kind_of(clause, move.before, move.side, move.position),
+    kind: kind_of(ranks, move.before, move.side, move.position),
     from: move.before.of_side(move.side),
     to: move.position,
     settles: move.after().is_settled(),
@@ -53,7 +53,7 @@ pub data ClauseHistory {
 
 ClauseHistory is Json { writes_null = true }
 
-fn clause_history(deal: Deal, id: Str, clause: Clause) -> ClauseHistory {
+fn clause_history(deal: Deal, id: Str, ranks: Ranks) -> ClauseHistory {
   today = standing(deal.drafts, id)
   ClauseHistory {
     clause: id,
@@ -61,7 +61,7 @@ fn clause_history(deal: Deal, id: Str, clause: Clause) -> ClauseHistory {
     theirs: today.theirs,
     is_settled: today.is_settled(),
     outcome: outcome_name(deal.outcome(id)),
-    moves: moves_on(deal.drafts, id).map(move => move_view(clause, move)),
+    moves: moves_on(deal.drafts, id).map(move => move_view(ranks, move)),
   }
 }
 
@@ -76,8 +76,8 @@ pub fn history(state: State, viewer: SignedIn<Text>, deal: Str) -> History {
   History {
     deal: summary(deal, found),
     clauses: found.clause_ids().map(id => {
-      clause = playbook.get(id) else panic("the playbook keeps every clause that a draft names")
-      clause_history(found, id, clause)
+      ranks = playbook.get(id) else panic("the playbook keeps every clause that a draft names")
+      clause_history(found, id, ranks)
     }),
     swaps: swaps_in(found.drafts, playbook),
   }

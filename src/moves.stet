@@ -1,6 +1,6 @@
 // Reconstructs what each side did from the positions in its drafts.
 import ./drafts { Draft, Side, Standing, earliest, latest, round_of, rounds }
-import ./playbook { Clause }
+import ./playbook { Ranks }
 
 pub type Kind =
   | offer       // a side's first position on the clause
@@ -76,29 +76,29 @@ pub fn moves_on(drafts: [Draft], clause: Str) -> List<Move> {
 }
 
 // What it means for `side` to change to `position`.
-pub fn kind_of(clause: Clause, before: Standing, side: Side, position: Str) -> Kind {
+pub fn kind_of(ranks: Ranks, before: Standing, side: Side, position: Str) -> Kind {
   claim (result is :reopening) == before.is_settled()
 
   // Nobody is said to concede when they've gained, or when they had no position to give up.
   claim if result is :concession {
     before.of_side(side) is some(earlier)
-      and clause.rank(earlier) is some(from)
-      and clause.rank(position) is some(to)
+      and ranks.find(earlier) is some(from)
+      and ranks.find(position) is some(to)
       and (if side is :ours { from < to } else { to < from })
   }
 
   if before.is_settled() { return :reopening }
   earlier = before.of_side(side)
-  if earlier is some(from) and gives_ground(clause, side, from, position) { return :concession }
+  if earlier is some(from) and gives_ground(ranks, side, from, position) { return :concession }
   if before.after(side, position).is_settled() { return :acceptance }
   if earlier is none { :offer } else { :hardening }
 }
 
 // The list is ranked from the firm's side, so we give ground by going down it, and they by going
 // up.
-fn gives_ground(clause: Clause, side: Side, from: Str, to: Str) -> Bool {
-  from_rank = clause.rank(from) else panic("the playbook keeps every position that a draft names")
-  to_rank = clause.rank(to) else panic("the playbook keeps every position that a draft names")
+fn gives_ground(ranks: Ranks, side: Side, from: Str, to: Str) -> Bool {
+  from_rank = ranks.find(from) else panic("the playbook keeps every position that a draft names")
+  to_rank = ranks.find(to) else panic("the playbook keeps every position that a draft names")
   match side {
     :ours => to_rank > from_rank
     :theirs => to_rank < from_rank

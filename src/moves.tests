@@ -2,7 +2,7 @@ import ./samples { exchange, four_positions }
 
 fn cap_kinds(lines: [Str]) -> List<Kind> {
   moves_on(exchange(lines), "cap")
-    .map(move => kind_of(four_positions(), move.before, move.side, move.position))
+    .map(move => kind_of(four_positions().ranks(), move.before, move.side, move.position))
 }
 
 test "we concede down the list, and they concede up it" {

@@ -34,12 +34,14 @@ pub data Clause { title: Title, positions: Ranking }
 
 pub spec fn Clause.lists(self, id: Str) -> Bool { @positions.any(position => position.id == id) }
 
-// A position's place in the list, where 0 is the one that the firm likes best.
-pub fn Clause.rank(self, id: Str) -> Size? {
-  claim (result is not none) == @lists(id)
-  claim if result is some(at) { at < @positions.size and @positions[at].id == id }
+// A clause's positions, from the one that the firm likes best. A position's rank is its index.
+pub type Ranks = List<Text>
 
-  @positions.find_where(position => position.id == id)
+pub fn Clause.ranks(self) -> Ranks {
+  claim result.size == @positions.size and every at, id in result { id == @positions[at].id }
+  claim every id: Text { result.has(id) == @lists(id) }
+
+  @positions.map(position => "{position.id}")
 }
 
 // Drafts name positions by id, so a revision may add, reword and reorder them, but not drop one.
@@ -48,8 +50,9 @@ pub fn Clause.keeps_positions_of(self, earlier: Clause) -> Bool {
   // The rule on saved data calls this too, so only this claim would notice a mistake in it.
   claim result == every position in earlier.positions { @lists(position.id) }
 
-  earlier.positions.all(position => @rank(position.id) is not none)
+  ranks = @ranks()
+  earlier.positions.all(position => ranks.has(position.id))
 }
 
-// Every clause, by its id.
-pub type Playbook = Map<Text, Clause>
+// Every clause's ranks, by its id. It leaves out their wording, which may not fit in one request.
+pub type Playbook = Map<Text, Ranks>

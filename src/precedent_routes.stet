@@ -138,8 +138,9 @@ fn visible_precedents(
 
 fn example(id: Str, deal: Deal, clause: Str, ranked: Clause, today: Standing) -> Example {
   found = precedent_in(deal, clause, today) else panic("only a precedent is an example")
+  ranks = ranked.ranks()
   Example {
     deal: summary(id, deal),
-    later_moves: found.later_moves.map(move => move_view(ranked, move)),
+    later_moves: found.later_moves.map(move => move_view(ranks, move)),
   }
 }

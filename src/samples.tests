@@ -31,7 +31,7 @@ pub fn four_positions() -> Clause {
 }
 
 pub fn three_clauses() -> Playbook {
-  Map.of(["audit", "cap", "law"], id => ("{id}", four_positions()))
+  Map.of(["audit", "cap", "law"], id => ("{id}", four_positions().ranks()))
 }
 
 pub fn deal(lines: [Str], status: Status = :open) -> Deal {

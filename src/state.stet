@@ -25,9 +25,25 @@ pub State is store.Tables
 pub const database = saved_state.Database<State>.new()
 
 pub fn State.playbook(self) -> Playbook {
-  claim every id: Text { identical(result.get(id), @clauses.row(id)) }
+  claim every id: Text { result.has(id) == @clauses.has(id) }
+  claim every id, ranks in result { @clauses.row(id) is some(clause) and ranks == clause.ranks() }
 
-  @clauses.all().to_map()
+  spec rows = @clauses.entries()
+  var playbook = Playbook()
+  for done, id in @clauses.all().keys() {
+    invariant every key: Text {
+      playbook.has(key) == any row in rows[..done] { row.0 == key }
+    }
+
+    invariant every key, ranks in playbook {
+      @clauses.row(key) is some(clause) and ranks == clause.ranks()
+    }
+
+    prove rows[done].0 == id
+    playbook[id] = @clauses.read(id, clause => clause.ranks()) else panic("the key was just found")
+  }
+
+  playbook
 }
 
 // Every position in a saved draft is in the playbook. The reports rely on that.

@@ -44,8 +44,8 @@ fn conceded(draft: Draft, own_last: Draft, other_last: Draft, playbook: Playbook
     other =
       other_last.positions.get(id) else panic("a draft states every clause that's been raised")
     before = Standing {}.after(draft.side, earlier).after(other_last.side, other)
-    clause = playbook.get(id) else panic("the playbook keeps every clause that a draft names")
-    if kind_of(clause, before, draft.side, position) is :concession { clause_ids.push(id) }
+    ranks = playbook.get(id) else panic("the playbook keeps every clause that a draft names")
+    if kind_of(ranks, before, draft.side, position) is :concession { clause_ids.push(id) }
   }
 
   clause_ids.sorted()
