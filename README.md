@@ -101,7 +101,9 @@ Of the reports, which cover just the similar deals that the caller isn't barred 
   ones. The list is in order, and leaves out only what `clause` and `limit` rule out. Finding a deal's
   swaps is only tested.
 
-Of bars (src/privacy.stet):
+Of bars (src/access.stet and src/privacy.stet):
+- If barring someone succeeds, as a deal is opened or later, they're barred from it, and no bar is
+  lost. Lifting a bar removes just that one.
 - No reply or refusal of the eight GET routes that read deals depends on a deal that the caller is
   barred from, or on whether it exists.
 

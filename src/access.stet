@@ -78,8 +78,21 @@ fn State.bar_rows(self, deal: Str) -> List<(Text, Bar)> {
 
 // ## Changing
 
+// Whether every bar is as it was, apart from this member's on this deal.
+spec fn State.has_other_bars_of(self, earlier: State, deal: Str, member: Str) -> Bool {
+  every key: (Text, Text) {
+    (key.0 == deal and key.1 == member) or @bars.row(key) == earlier.bars.row(key)
+  }
+}
+
 // Returns the new deal's id. Ids sort by time, and have no counter that would reveal other deals.
 pub fn State.add_deal(edit self, tx: Tx, details: Details, barred: [Text]) -> Text {
+  claim if succeeds {
+    every member in barred { @bars.row((result, member)) is not none }
+  }
+
+  claim every key: (Text, Text) { (old @bars).row(key) is none or @bars.row(key) is not none }
+
   id = "{uuid.v7(tx.now, Random.bytes(16))}"
   if @is_barred(tx.user_id, id) { panic("a new id has no bars") }
   @deals.insert(id, Deal(details))
@@ -98,6 +111,9 @@ pub fn State.change_deal<E>(edit self, tx: Tx, id: Str, change: fn(edit Deal) fa
 }
 
 pub fn State.add_bar(edit self, edit tx: Tx, deal: Str, member: Str) {
+  claim if succeeds { @bars.row((deal, member)) is not none }
+  claim @has_other_bars_of(old self, deal, member)
+
   _ = @visible_deal(tx.user_id, deal)
   tx.allow_when_full()  // A full store still serves reads, so a bar can't wait for room.
 
@@ -121,6 +137,9 @@ fn State.insert_bar(edit self, tx: Tx, deal: Str, member: Str) {
 }
 
 pub fn State.lift_bar(edit self, tx: Tx, deal: Str, member: Str) {
+  claim if succeeds { @bars.row((deal, member)) is none }
+  claim @has_other_bars_of(old self, deal, member)
+
   _ = @visible_deal(tx.user_id, deal)
   @bars.remove((deal, member))
 }

@@ -35,6 +35,21 @@ test "a bar binds a partner too, and only another partner can lift it" {
   })
 }
 
+test "setting or lifting one bar leaves the others" {
+  with_firm(root => {
+    (lee, kim) = (hire(root, "lee"), hire(root, "kim"))
+    (hosting, support) = (open_deal(root, "Hosting"), open_deal(root, "Support"))
+    for deal in [hosting, support] {
+      for member in [lee, kim] { _ = root.put("/deals/{deal}/bars/{member.id}", "") }
+    }
+
+    expect root.delete("/deals/{hosting}/bars/{lee.id}").status() == 204
+    expect lee.client.get("/deals/{hosting}").status() == 200
+    expect lee.client.get("/deals/{support}").status() == 404
+    expect kim.client.get("/deals").int_at("deals.size") == 0
+  })
+}
+
 test "a deal can be barred from its start, and a mistyped member opens no deal" {
   with_firm(root => {
     (lee, kim) = (hire(root, "lee"), hire(root, "kim"))

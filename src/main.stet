@@ -26,6 +26,9 @@ import ./trade_routes
 // A saved draft is only taken back when someone asks for that.
 claim never uses deals.Deal.withdraw_draft except [draft_routes.withdraw]
 
+// Likewise for a bar.
+claim never uses state.State.lift_bar except [bar_routes.lift]
+
 fn add_routes(edit router: http.Router<Text>) {
   accounts.add_routes(edit router)
   clause_routes.add_routes(edit router)
