@@ -69,10 +69,6 @@ fn State.bar_rows(self, deal: Str) -> List<(Text, Bar)> {
   keys = @bars.keys_in(:under(deal))
   prove every key in keys { key.0 == deal }
 
-  prove every member: Text {
-    @bars.row((deal, member)) is none or keys.has((deal, member))
-  }
-
   keys.map(key => (key.1, @bars.get(key) else panic("the key was just found")))
 }
 

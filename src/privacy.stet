@@ -130,7 +130,7 @@ pub fn trades_are_same(
 
   // Both states have the same trades, and there's only one way to order them.
   prove every trade in made_in_a { made_in_b.has(trade) }
-  prove every trade in made_in_b { made_in_a.has(trade) }
+  prove every trade in made_in_b { made_in_a.has(trade) }  // and the other way
   proof same_members_sorted(made_in_a, made_in_b, comes_before)
 
   in_a = answer(() => trade_routes.trades(a, viewer, similar, wanted))

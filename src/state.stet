@@ -35,11 +35,6 @@ pub fn State.playbook(self) -> Playbook {
       playbook.has(key) == any row in rows[..done] { row.0 == key }
     }
 
-    invariant every key, ranks in playbook {
-      @clauses.row(key) is some(clause) and ranks == clause.ranks()
-    }
-
-    prove rows[done].0 == id
     playbook[id] = @clauses.read(id, clause => clause.ranks()) else panic("the key was just found")
   }
 

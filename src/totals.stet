@@ -47,8 +47,9 @@ pub fn case_of(deal: Deal, clause: Str) -> Case? {
   moves = moves_on(deal.drafts, clause)
   spec numbers = changes(deal.drafts, deal.drafts.size, clause)
 
-  // The first and last moves are those of the first and last drafts that changed the clause.
   prove numbers.size == moves.size
+
+  // The first and last moves are those of the first and last drafts that changed the clause.
   prove if moves.size > 0 {
     numbers[0] == moves[0].draft and numbers[moves.size - 1] == moves[moves.size - 1].draft
   }
