@@ -17,6 +17,22 @@ SPEC.md is a brief, so these were decided here. The owner may want another answe
   last draft, and no copy is kept.
 - **Should posting a draft name its version too?** It doesn't. So if a post is sent again without an
   `idempotency-key` after that draft was withdrawn, and before it's replaced, the draft comes back.
+- **Should a side's drafts in a row count one by one in a swap?** They don't: only where its turn
+  began and ended counts. So the first round has no swaps, and after such a turn, a history's moves
+  can show a concession that its swaps don't, or the reverse.
+- **Should members have quotas, or the playbook a limit?** Neither has one, so a lawyer can fill the
+  store or spoil the trades report for everyone. With 1,500 clauses in the playbook, 30 deals that
+  each concede 200 of them make `GET /trades` fail with 507 unless it filters those deals out. It
+  takes 6 s over 80 of the largest deals. `GET /clauses` isn't paged, and fails at 140 MB of wording.
+  A limit on clauses would be final for a firm that reached it, since none is ever removed.
+- **Must a bar hold against an admin?** It doesn't, if they reset someone's password or invent a
+  member, and sign in as them. Such an account also outlasts their dismissal. To stop a reset, codes
+  would have to go to members by mail.
+- **May a lawyer bar every partner and admin from a new deal?** Yes. Nobody can then resume it or
+  change its bars, until someone who sees it is made a partner.
+- **May a member learn that they've just been barred from something?** They can, as an exception to
+  rule 7. After a bar on an existing deal, repeating any earlier write of theirs with its
+  `idempotency-key` gets 409 `already_done`, since the stored reply might show that deal.
 
 ## Rules that must always hold
 1. Each deal counts exactly once in a clause's totals, however many drafts it took.
@@ -35,7 +51,9 @@ SPEC.md is a brief, so these were decided here. The owner may want another answe
   and admins too, and a barred deal gets 404.
 - An invitation code works once, within a week, and only while the admin who issued it is still an
   admin and isn't dismissed.
-- Nobody can bar themselves, so a deal is never barred to everyone.
+- An admin can't get a new code until another admin has demoted them, and nor can anyone who's
+  dismissed.
+- Nobody can bar themselves. A partner can set a bar even when the store is full.
 - A clause's id, a position's id and a deal's kind are 1 to 40 lower-case letters, digits or hyphens.
 - A clause's positions can be added to, reworded and reordered, but no position or clause is removed.
 - A draft may raise a new clause, but has to state every clause of the draft before it. To record a

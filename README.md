@@ -119,10 +119,11 @@ or a closed deal's status.
 
 **Only tested:** which concessions make a swap, and the kind of each move, apart from when it's a
 reopening and that a concession gives ground; how a history is put together, and the moves that are
-shown for a precedent; roles and sign-in; that replies to writes don't reveal a barred deal; and
-that drafts survive races, crashes and a failing disk. Each deal's history and all three reports are
-compared whole against a plain model, with filters, bars, late clauses, withdrawals, resumed deals
-and a reordered playbook.
+shown for a precedent; roles, sign-in and when an invitation code works; that replies to writes
+don't reveal a barred deal, with the exception in NOTES.md; that a bar gets through when memory is
+full; and that drafts survive races, crashes and a failing disk. Each deal's history and all three
+reports are compared whole against a plain model, with filters, bars, late clauses, withdrawals,
+resumed deals and a reordered playbook.
 
 An admin issues invitation codes, so could sign in as a lawyer or partner, or invent one. Bars don't
 hold against an admin who does that, or anyone who can read the data folder.
