@@ -53,7 +53,7 @@ SPEC.md is a brief, so these were decided here. The owner may want another answe
   admin and isn't dismissed.
 - An admin can't get a new code until another admin has demoted them, and nor can anyone who's
   dismissed.
-- Nobody can bar themselves. A partner can set a bar even when the store is full.
+- Nobody can bar themselves. A partner can set a bar even when the store has filled its memory.
 - A clause's id, a position's id and a deal's kind are 1 to 40 lower-case letters, digits or hyphens.
 - A clause's positions can be added to, reworded and reordered, but no position or clause is removed.
 - A draft may raise a new clause, but has to state every clause of the draft before it. To record a
