@@ -1,38 +1,12 @@
 # Notes
 
 ## Open questions
-SPEC.md is a brief, so these were decided here. The owner may want another answer.
+The owner has answered these, and the program doesn't follow the answers yet.
 
-- **What is a round?** One side's turn and the other side's answer. Drafts that one side sends in a
-  row are one turn. So a concession that's only answered in the next round isn't seen as a trade.
-- **Can a deal be signed while a clause is unsettled?** No. If a side accepts by signing, post one
-  more draft from that side, with the signed positions.
-- **What makes deals similar?** The asker says: the same kind, the same counterparty, a range of
-  values, or any mix of those.
-- **Are typical outcomes only for partners?** Yes, since the spec gives them to partners. Every
-  lawyer gets precedents and trades.
-- **Which ranking applies to an old deal?** Today's. Reordering a clause's positions changes which
-  past moves count as concessions, but never what was agreed.
-- **Is a withdrawn draft lost, in the sense of rule 6?** No: any lawyer may take back an open deal's
-  last draft, and no copy is kept.
-- **Should posting a draft name its version too?** It doesn't. So if a post is sent again without an
-  `idempotency-key` after that draft was withdrawn, and before it's replaced, the draft comes back.
-- **Should a side's drafts in a row count one by one in a swap?** They don't: only where its turn
-  began and ended counts. So the first round has no swaps, and after such a turn, a history's moves
-  can show a concession that its swaps don't, or the reverse.
-- **Should members have quotas, or the playbook a limit?** Neither has one, so a lawyer can fill the
-  store or spoil the trades report for everyone. With 1,500 clauses in the playbook, 30 deals that
-  each concede 200 of them make `GET /trades` fail with 507 unless it filters those deals out. It
-  takes 6 s over 80 of the largest deals. `GET /clauses` isn't paged, and fails at 140 MB of wording.
-  A limit on clauses would be final for a firm that reached it, since none is ever removed.
-- **Must a bar hold against an admin?** It doesn't, if they reset someone's password or invent a
-  member, and sign in as them. Such an account also outlasts their dismissal. To stop a reset, codes
-  would have to go to members by mail.
-- **May a lawyer bar every partner and admin from a new deal?** Yes. Nobody can then resume it or
-  change its bars, until someone who sees it is made a partner.
-- **May a member learn that they've just been barred from something?** They can, as an exception to
-  rule 7. After a bar on an existing deal, repeating any earlier write of theirs with its
-  `idempotency-key` gets 409 `already_done`, since the stored reply might show that deal.
+- **Should posting a draft name its version too?** Yes.
+- **Is a concession that's only answered in the next round a swap?** Yes.
+- **May a lawyer bar every partner and admin from a new deal?** No.
+- **Should the playbook have a limit?** Yes, 500 clauses.
 
 ## Rules that must always hold
 1. Each deal counts exactly once in a clause's totals, however many drafts it took.
@@ -42,11 +16,33 @@ SPEC.md is a brief, so these were decided here. The owner may want another answe
 5. Only a partner changes the firm's list of positions, or who is barred from an existing deal.
 6. A draft that I was told is saved is never lost or recorded twice, and a closed deal's drafts
    don't change.
-7. No reply depends on a deal that I'm barred from.
+7. No reply depends on a deal that I'm barred from, with one exception. After I'm barred from an
+   existing deal, repeating any earlier write of mine with its `idempotency-key` gets 409
+   `already_done`, since the stored reply might show that deal.
 8. A deal is signed only when every clause is settled.
 9. Every position in a saved draft is in the playbook.
 
 ## Other rules
+The owner has decided these, and the exception to rule 7:
+- A round is one side's turn and the other side's answer. Drafts that one side sends in a row are
+  one turn.
+- In a swap, only where a turn began and ended counts. So a side's first turn concedes nothing, and
+  after a turn of several drafts, a history's moves can show a concession that its swaps don't, or
+  the reverse.
+- If a side accepts by signing, one more draft has to be posted from that side, with the signed
+  positions, to meet rule 8.
+- The asker says what makes deals similar: the same kind, the same counterparty, a range of values,
+  or any mix of those.
+- Typical outcomes are only for partners. Every lawyer gets precedents and trades.
+- Today's ranking applies to an old deal. Reordering a clause's positions changes which past moves
+  count as concessions, but never what was agreed.
+- A withdrawn draft isn't lost, in the sense of rule 6. Any lawyer may take back an open deal's last
+  draft, and no copy is kept.
+- Members have no quotas, so a lawyer can fill the store, or slow the reports for everyone.
+- A bar doesn't hold against an admin who resets someone's password or invents a member, and signs
+  in as them. Such an account also outlasts that admin's dismissal.
+
+The rest:
 - Every member sees and may work on every deal that they aren't barred from. A bar binds partners
   and admins too, and a barred deal gets 404.
 - An invitation code works once, within a week, and only while the admin who issued it is still an
