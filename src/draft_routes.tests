@@ -140,6 +140,18 @@ test "a colleague's late withdrawal doesn't take back the corrected draft" {
   })
 }
 
+test "a post that's repeated without a key doesn't bring back the withdrawn draft" {
+  with_firm(root => {
+    id = negotiate(root, ["ours cap=a law=a", "theirs cap=a law=a"])
+    expect root.delete("/deals/{id}/drafts/2").status() == 200
+
+    repeated = post_draft(root, id, 2, "theirs cap=a law=a")
+    expect repeated.status() == 409 and repeated.text_at("error") == "other_version"
+    expect root.get("/deals/{id}").int_at("drafts") == 1
+    expect root.post("/deals/{id}/sign", "").text_at("error") == "unsettled"
+  })
+}
+
 // The path that withdraws the last draft, for a lawyer who has just read the list.
 fn withdrawal_of_last(lawyer: TestClient, deal: Str) -> Text {
   posted = lawyer.get("/deals/{deal}/drafts")
