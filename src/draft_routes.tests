@@ -1,6 +1,8 @@
+import json
 import tasks
 import server/scenarios { TestClient, kill, start }
 import ./firm { hire, negotiate, open_deal, post_draft, with_firm }
+import ./samples
 
 with scenarios
 
@@ -159,27 +161,56 @@ fn withdrawal_of_last(lawyer: TestClient, deal: Str) -> Text {
   "/deals/{deal}/drafts/{number}?version={posted.int_at("drafts.{number - 1}.version")}"
 }
 
-type Step = post | withdraw_now | send_late(u8)
+// The body that posts the next draft, for such a lawyer. Each `serial` gives other positions.
+fn post_of_next(lawyer: TestClient, deal: Str, serial: Size) -> Text {
+  ids = ["a", "b", "c", "d"]
+  line = "ours audit={ids[serial / 16]} cap={ids[serial / 4 % 4]} law={ids[serial % 4]}"
+  json.object()
+    .put("number", lawyer.get("/deals/{deal}/drafts").int_at("drafts.size") + 1)
+    .put("side", "ours")
+    .put("positions", samples.draft(line).positions)
+    .finish()
+}
+
+// One draft's two requests, and how it's listed.
+data Sent { post: Text, withdrawal: Text, listed: Text }
+
+type Step = post | withdraw_now | withdraw_late(u8) | post_again(u8) | crash
 type Steps = List<Step> where it.size <= 30
 
-// Each draft gets a withdrawal as it's posted, which may be sent at any time, and more than once.
-test "a withdrawal takes back the draft that its sender saw, and no other" (steps: Steps) {
+// Each draft's post and its withdrawal may be sent at any later time, and more than once.
+test "a deal has just the drafts that weren't withdrawn, whatever is repeated" (steps: Steps) {
   with_firm(root => {
     id = open_deal(root, "Hosting")
-    var withdrawals = List<Text>(), kept = List<Size>()  // `kept` has indexes of `withdrawals`.
-    for step in steps {
-      if step is :post or kept.is_empty() {
-        expect post_draft(root, id, kept.size + 1, "ours cap=a").status() == 201
-        kept.push(withdrawals.size)
-        withdrawals.push(withdrawal_of_last(root, id))
-        continue
+    path = "/deals/{id}/drafts"
+    var sent = List<Sent>(), kept = List<Size>()  // `kept` has indexes of `sent`.
+    for step in [Step.post] + steps {
+      match step {
+        :post => {
+          body = post_of_next(root, id, sent.size)
+          expect root.post(path, body).status() == 201
+          listed = root.get(path).json_at("drafts.{kept.size}")
+          kept.push(sent.size)
+          sent.push(Sent { post: body, withdrawal: withdrawal_of_last(root, id), listed })
+        }
+        :withdraw_now => if kept.pop() is some(last) {
+          expect root.delete(sent[last].withdrawal).status() == 200
+        }
+        :withdraw_late(pick) => {
+          meant = Int(pick) % sent.size
+          is_last = kept.last() == meant
+          expect root.delete(sent[meant].withdrawal).status() == if is_last { 200 } else { 409 }
+          if is_last { _ = kept.pop() }
+        }
+        :post_again(pick) =>
+          expect root.post(path, sent[Int(pick) % sent.size].post).status() == 409
+        :crash => {
+          kill()
+          start([])
+        }
       }
 
-      last = kept[kept.size - 1]
-      meant = if step is :send_late(pick) { Int(pick) % withdrawals.size } else { last }
-      expect root.delete(withdrawals[meant]).status() == if meant == last { 200 } else { 409 }
-      if meant == last { _ = kept.pop() }
-      expect root.get("/deals/{id}").int_at("drafts") == kept.size
+      expect root.get(path).json_at("drafts") == "[{kept.map(at => sent[at].listed).join(",")}]"
     }
   })
 }
