@@ -3,7 +3,6 @@
 ## Open questions
 The owner has answered these, and the program doesn't follow the answers yet.
 
-- **Should posting a draft name its version too?** Yes.
 - **Is a concession that's only answered in the next round a swap?** Yes.
 - **May a lawyer bar every partner and admin from a new deal?** No.
 - **Should the playbook have a limit?** Yes, 500 clauses.
@@ -21,6 +20,8 @@ The owner has answered these, and the program doesn't follow the answers yet.
    `already_done`, since the stored reply might show that deal.
 8. A deal is signed only when every clause is settled.
 9. Every position in a saved draft is in the playbook.
+10. However late or often a post or a withdrawal is repeated, it never brings back a draft that was
+    withdrawn, or removes its correction.
 
 ## Other rules
 The owner has decided these, and the exception to rule 7:
@@ -52,6 +53,8 @@ The rest:
 - Nobody can bar themselves. A partner can set a bar even when the store has filled its memory.
 - A clause's id, a position's id and a deal's kind are 1 to 40 lower-case letters, digits or hyphens.
 - A clause's positions can be added to, reworded and reordered, but no position or clause is removed.
+- A post is refused as `closed`, then `not_next_draft`, then `other_version`, before its positions
+  are looked up in the playbook.
 - A draft may raise a new clause, but has to state every clause of the draft before it. To record a
   clause that's struck out, give it a position for that.
 - A deal that never raised a clause isn't in that clause's totals.

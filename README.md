@@ -46,8 +46,8 @@ Bodies are JSON, and an error is `{"error", "message"}`, often with a `field`. T
 | `POST /deals` `{name, kind, counterparty, value?, barred?}` | lawyer | Opens a deal. `barred` lists members' ids |
 | `GET /deals?limit&before` | lawyer | Lists deals, newest first. Pass a page's `next` as `before` |
 | `GET /deals/:deal`, `PUT /deals/:deal` | lawyer | Shows or corrects a deal's details |
-| `POST /deals/:deal/drafts` `{number, side, positions}` | lawyer | Records the next draft, from `ours` or `theirs` |
-| `GET /deals/:deal/drafts` | lawyer | Lists the drafts. One that replaced a withdrawn draft has the next `version` |
+| `POST /deals/:deal/drafts` `{number, version?, side, positions}` | lawyer | Records the next draft, from `ours` or `theirs`. Its `version`, which is 1 if it's left out, has to be the one that it would get |
+| `GET /deals/:deal/drafts` | lawyer | Lists the drafts, and gives `next`, the `{number, version}` to post. A number's `version` goes up each time that it's withdrawn |
 | `DELETE /deals/:deal/drafts/:number?version` | lawyer | Withdraws the last draft, if it has that `version`, which is 1 if it's left out |
 | `POST /deals/:deal/sign`, `POST /deals/:deal/abandon` | lawyer | Closes a deal |
 | `POST /deals/:deal/resume` | partner | Opens it again |
@@ -84,7 +84,8 @@ Of one deal:
 - Its moves on a clause are just the drafts that changed a side's position, each in its right round.
 - Adding a draft, withdrawing the last one, signing and abandoning each succeed exactly when they're
   allowed, and leave the other drafts as they were.
-- A withdrawal has to name the draft's version, and that version is never used again for its number.
+- A post or a withdrawal has to name the draft's version, and a withdrawn version is never used again
+  for its number. So neither succeeds twice, whatever happens to the deal in between.
 
 Of every route that saves:
 - A change can add one draft to the end of an open deal, or take its last one away, and can't alter

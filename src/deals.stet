@@ -30,6 +30,17 @@ pub type Deal {
     }
   }
 
+  // No post is forgotten, so a repeat of it can't bring back a draft that was withdrawn.
+  claim every method {
+    every number: Int {
+      every version: Int {
+        if was_posted(old @drafts, old @versions, number, version) {
+          was_posted(@drafts, @versions, number, version)
+        }
+      }
+    }
+  }
+
 pub Deal is store.Row
 pub Deal is Equal
 
@@ -49,6 +60,12 @@ pub fn Deal.new(details: Details) -> Deal { Deal { details } }
 // Tells a draft from the withdrawn ones that had its number.
 pub fn Deal.version_of(self, number: Int) -> Int { @versions.get(number) else 1 }
 
+// Whether this draft has been posted. It may have been withdrawn since.
+spec fn was_posted(drafts: [Draft], versions: Map<Int, Int>, number: Int, version: Int) -> Bool {
+  current = versions.get(number) else 1
+  version < current or (version == current and number <= drafts.size)
+}
+
 // The clauses that have been raised. The last draft has them all.
 pub fn Deal.clause_ids(self) -> List<Text> {
   claim every id: Text {
@@ -67,22 +84,26 @@ pub fn Deal.has_raised(self, clause: Str) -> Bool {
   @drafts.any(draft => draft.positions.has(clause))
 }
 
-// The poster says which number the draft is, so two people who post the same one can't both add it.
-pub fn Deal.add_draft(edit self, number: Int, draft: Draft, playbook: Playbook) {
+// The poster says which number and version the draft is, so the same post is never added twice.
+pub fn Deal.add_draft(edit self, number: Int, version: Int, draft: Draft, playbook: Playbook) {
   claim succeeds
     == (old @status is :open
       and number == (old @drafts).size + 1
+      and version == (old self).version_of(number)
       and number <= 200
       and (every id, position in draft.positions {
         playbook.get(id) is some(ranks) and ranks.has(position)
       })
       and ((old @drafts).last() is not some(last)
         or every id, _ in last.positions { draft.positions.has(id) }))
+  claim if was_posted(old @drafts, old @versions, number, version) { fails }
+  claim if succeeds { was_posted(@drafts, @versions, number, version) }
   claim identical(@drafts, if succeeds { old @drafts + [draft] } else { old @drafts })
   claim @status == old @status
 
   if @status is not :open { fail Refusal.closed }
   if number != @drafts.size + 1 { fail Refusal.not_next_draft(@drafts.size + 1) }
+  if version != @version_of(number) { fail Refusal.other_version }
   if number > max_drafts { fail Refusal.too_many_drafts }
   for id, position in draft.positions {
     if playbook.get(id)?.find(position) is none { fail Refusal.unknown_position(id) }

@@ -2,7 +2,9 @@ import ./samples { deal, draft, three_clauses }
 
 const settled: [Str] = ["ours cap=b", "theirs cap=b"]
 
-fn add(edit to: Deal, number: Int, line: Str) { to.add_draft(number, draft(line), three_clauses()) }
+fn add(edit to: Deal, number: Int, line: Str, version: Int = 1) {
+  to.add_draft(number, version, draft(line), three_clauses())
+}
 
 test "only a signed deal is an agreement, even if both sides match" {
   expect deal(settled, :signed).outcome("cap") == :agreed("b")
@@ -33,6 +35,16 @@ test "only the last draft can be withdrawn" {
   expect hosting.withdraw_draft(2, each(0, 2)) fails Refusal.other_version
   hosting.withdraw_draft(2, 1)
   expect hosting == Deal { ..deal(["ours cap=b"]), versions: Map.of_pairs([(2, 2)]) }
+}
+
+test "a draft has to name its version, which is checked after the status and the number" {
+  var hosting = deal(settled)
+  hosting.withdraw_draft(2, 1)
+  expect add(edit hosting, 2, "theirs cap=z", each(-1, 0, 1, 3)) fails Refusal.other_version
+  expect add(edit hosting, 3, "theirs cap=c", 9) fails Refusal.not_next_draft(2)
+
+  hosting.abandon()
+  expect add(edit hosting, 2, "theirs cap=c", 9) fails Refusal.closed
 }
 
 test "a deal can't be signed until every clause is settled" {

@@ -51,7 +51,10 @@ pub data DraftView is Json {
   posted_at: Moment,
 }
 
-pub data DraftList is Json { drafts: List<DraftView> }
+// What the next post has to name.
+pub data NextDraft { number: Int, version: Int }
+
+pub data DraftList is Json { drafts: List<DraftView>, next: NextDraft }
 
 fn list(caller: SignedIn<Text>, request: Request, deal: Str) -> DraftList {
   database.read(request, state => draft_list(state, caller, deal))
@@ -66,10 +69,11 @@ pub fn draft_list(state: State, viewer: SignedIn<Text>, deal: Str) -> DraftList 
     views.push(DraftView { number, version, round, side, positions, posted_by, posted_at })
   }
 
-  DraftList { drafts: views }
+  next = found.drafts.size + 1
+  DraftList { drafts: views, next: NextDraft { number: next, version: found.version_of(next) } }
 }
 
-data DraftForm is Json { number: Int, side: Side, positions: Positions }
+data DraftForm is Json { number: Int, version: Int = 1, side: Side, positions: Positions }
 
 fn post(caller: SignedIn<Text>, request: Request, deal: Str, form: DraftForm) -> Response {
   database.write(request, caller, (state, tx) => {
@@ -82,7 +86,9 @@ fn post(caller: SignedIn<Text>, request: Request, deal: Str, form: DraftForm) ->
     }
 
     changed = state.change_deal(tx, deal, stored => {
-      stored.add_draft(form.number, draft, playbook) catch refusal { fail to_error(refusal) }
+      stored.add_draft(form.number, form.version, draft, playbook) catch refusal {
+        fail to_error(refusal)
+      }
     })
 
     http.json_of(201, summary(deal, changed))

@@ -14,7 +14,7 @@ test "drafts are recorded in order, and the last can be withdrawn" {
     expect post_draft(lee.client, id, 2, "theirs cap=d").int_at("drafts") == 2
     expect root.delete("/deals/{id}/drafts/1").text_at("error") == "not_last_draft"
     expect root.delete("/deals/{id}/drafts/2").int_at("drafts") == 1
-    _ = post_draft(lee.client, id, 2, "theirs cap=c")
+    _ = post_draft(lee.client, id, 2, "theirs cap=c", version: 2)
 
     posted = root.get("/deals/{id}/drafts")
     expect posted.int_at("drafts.size") == 2 and posted.int_at("drafts.1.round") == 1
@@ -93,13 +93,14 @@ test "whatever fails, an acknowledged draft is kept and a retry doesn't record i
 test "whatever fails, a withdrawal and its retry take back one draft and keep the others" {
   with_firm(root => {
     id = negotiate(root, ["ours cap=a", "theirs cap=d"])
-    earlier = root.get("/deals/{id}/drafts").body
+    earlier = root.get("/deals/{id}/drafts").json_at("drafts")
+    withdrawn = `{"drafts":` + earlier + `,"next":{"number":3,"version":2}}`
     _ = post_draft(root, id, 3, "ours cap=b")
 
     reply = simulate(() => root.delete("/deals/{id}/drafts/3"))
-    if reply.end is :status(200) { expect root.get("/deals/{id}/drafts").body == earlier }
+    if reply.end is :status(200) { expect root.get("/deals/{id}/drafts").body == withdrawn }
     _ = root.delete("/deals/{id}/drafts/3")
-    expect root.get("/deals/{id}/drafts").body == earlier
+    expect root.get("/deals/{id}/drafts").body == withdrawn
   })
 }
 
@@ -121,7 +122,7 @@ test "a withdrawal that's repeated with its key doesn't take back the corrected 
     id = negotiate(root, ["ours cap=a", "theirs cap=d"])
     keyed = root.with_header("idempotency-key", "k")
     _ = keyed.delete("/deals/{id}/drafts/2")
-    _ = post_draft(root, id, 2, "theirs cap=c")
+    _ = post_draft(root, id, 2, "theirs cap=c", version: 2)
 
     expect keyed.delete("/deals/{id}/drafts/2").status() == 200
     expect root.get("/deals/{id}/drafts").text_at("drafts.1.positions.cap") == "c"
@@ -133,7 +134,7 @@ test "a colleague's late withdrawal doesn't take back the corrected draft" {
     lee = hire(root, "lee").client
     id = negotiate(root, ["ours cap=a", "theirs cap=d"])
     expect root.delete("/deals/{id}/drafts/2").status() == 200
-    expect post_draft(root, id, 2, "theirs cap=c").status() == 201
+    expect post_draft(root, id, 2, "theirs cap=c", version: 2).status() == 201
 
     kill()
     start([])
@@ -154,6 +155,54 @@ test "a post that's repeated without a key doesn't bring back the withdrawn draf
   })
 }
 
+test "a correction names the version that the list of drafts gives" {
+  with_firm(root => {
+    id = negotiate(root, ["ours cap=a law=a", "theirs cap=a law=a"])
+    _ = root.delete("/deals/{id}/drafts/2")
+    expect root.get("/deals/{id}/drafts").json_at("next") == `{"number":2,"version":2}`
+
+    early = post_draft(root, id, 2, "theirs cap=a law=a", version: 3)
+    expect early.status() == 409 and early.text_at("error") == "other_version"
+    expect root.get("/deals/{id}").int_at("drafts") == 1
+
+    expect post_draft(root, id, 2, "theirs cap=d law=d", version: 2).status() == 201
+    expect root.get("/deals/{id}/drafts").json_at("next") == `{"number":3,"version":1}`
+    late = post_draft(root, id, 2, "theirs cap=a law=a")
+    expect late.status() == 409 and late.text_at("error") == "not_next_draft"
+  })
+}
+
+test "a number's version outlasts an earlier draft's withdrawal, a restart and the deal's end" {
+  with_firm(root => {
+    id = negotiate(root, ["ours cap=a", "theirs cap=d", "ours cap=b"])
+    for number in [3, 2] {
+      expect root.delete("/deals/{id}/drafts/{number}").status() == 200
+    }
+
+    expect post_draft(root, id, 2, "theirs cap=c", version: 2).status() == 201
+
+    start([])
+    expect root.get("/deals/{id}/drafts").json_at("next") == `{"number":3,"version":2}`
+    late = post_draft(root, id, 3, "ours cap=b")
+    expect late.status() == 409 and late.text_at("error") == "other_version"
+
+    expect root.post("/deals/{id}/abandon", "").status() == 200
+    expect root.get("/deals/{id}/drafts").json_at("next") == `{"number":3,"version":2}`
+  })
+}
+
+test "when a withdrawal races with a repeat of its draft's post, the draft stays withdrawn" {
+  with_firm(root => {
+    id = negotiate(root, ["ours cap=a", "theirs cap=d"])
+    statuses = simulate(only: [], () => tasks.map_index(2, i => {
+      if i == 0 { return root.delete("/deals/{id}/drafts/2").status() }
+      post_draft(root, id, 2, "theirs cap=d").status()
+    }))
+
+    expect statuses == [200, 409] and root.get("/deals/{id}").int_at("drafts") == 1
+  })
+}
+
 // The path that withdraws the last draft, for a lawyer who has just read the list.
 fn withdrawal_of_last(lawyer: TestClient, deal: Str) -> Text {
   posted = lawyer.get("/deals/{deal}/drafts")
@@ -165,8 +214,10 @@ fn withdrawal_of_last(lawyer: TestClient, deal: Str) -> Text {
 fn post_of_next(lawyer: TestClient, deal: Str, serial: Size) -> Text {
   ids = ["a", "b", "c", "d"]
   line = "ours audit={ids[serial / 16]} cap={ids[serial / 4 % 4]} law={ids[serial % 4]}"
+  posted = lawyer.get("/deals/{deal}/drafts")
   json.object()
-    .put("number", lawyer.get("/deals/{deal}/drafts").int_at("drafts.size") + 1)
+    .put("number", posted.int_at("next.number"))
+    .put("version", posted.int_at("next.version"))
     .put("side", "ours")
     .put("positions", samples.draft(line).positions)
     .finish()

@@ -66,9 +66,16 @@ pub fn with_firm(scene: fn(TestClient)) {
 }
 
 // `line` is as in "ours cap=a law=b".
-pub fn post_draft(lawyer: TestClient, deal: Str, number: Int, line: Str) -> Reply {
+pub fn post_draft(
+  lawyer: TestClient,
+  deal: Str,
+  number: Int,
+  line: Str,
+  version: Int? = none,
+) -> Reply {
   draft = samples.draft(line)
-  form = json.object().put("number", number).put("side", draft.side.name)
+  var form = json.object().put("number", number).put("side", draft.side.name)
+  if version is some(named) { form = form.put("version", named) }
   lawyer.post("/deals/{deal}/drafts", form.put("positions", draft.positions).finish())
 }
 

@@ -37,6 +37,10 @@ pub fn Matter.raised(self) -> List<Text> {
   clause_ids.filter(clause => @papers.any(paper => paper.positions.has(clause)))
 }
 
+pub fn Matter.version_of(self, number: Int) -> Int {
+  @withdrawn.count(earlier => earlier == number) + 1
+}
+
 fn indexes(papers: [Paper]) -> List<Int> { List.filled_by(papers.size, at => at) }
 
 fn round_of(papers: [Paper], at: Int) -> Int {

@@ -57,7 +57,11 @@ type Firm {
 // Each of these expects the server to refuse just what the model does.
 fn Firm.post(edit self, at: Int, paper: Paper) {
   edit matter = @matters[at]
-  form = json.object().put("number", matter.papers.size + 1).put("side", paper.side)
+  number = matter.papers.size + 1
+  next = json.object().put("number", number).put("version", matter.version_of(number))
+  expect @root.get("/deals/{matter.id}/drafts").json_at("next") == next.finish()
+
+  form = next.put("side", paper.side)
   reply = @root.post("/deals/{matter.id}/drafts", form.put("positions", paper.positions).finish())
   expect reply.status() == if matter.status == "open" { 201 } else { 409 }
   if matter.status == "open" { matter.papers.push(paper) }
@@ -67,7 +71,7 @@ fn Firm.withdraw(edit self, at: Int) {
   edit matter = @matters[at]
   is_allowed = matter.status == "open" and not matter.papers.is_empty()
   number = matter.papers.size
-  version = matter.withdrawn.count(earlier => earlier == number) + 1
+  version = matter.version_of(number)
   reply = @root.delete("/deals/{matter.id}/drafts/{number}?version={version}")
   expect reply.status() == if is_allowed { 200 } else { 409 }
   if not is_allowed { return }

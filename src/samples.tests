@@ -36,7 +36,7 @@ pub fn three_clauses() -> Playbook {
 
 pub fn deal(lines: [Str], status: Status = :open) -> Deal {
   var made = Deal(Details { name: "Hosting", kind: "saas", counterparty: "Acme", value: 100 })
-  for at, line in lines { made.add_draft(at + 1, draft(line), three_clauses()) }
+  for at, line in lines { made.add_draft(at + 1, 1, draft(line), three_clauses()) }
   match status {
     :open => {}
     :signed => made.sign()
