@@ -29,6 +29,24 @@ test "a lawyer sees what was traded in the deals that they may see" {
   })
 }
 
+test "on our paper, a concession of theirs that we answer in the next draft is a trade" {
+  with_firm(root => {
+    lines = [
+      "ours cap=a law=a",
+      "theirs cap=d law=d",
+      "ours cap=a law=a",
+      "theirs cap=d law=a",
+      "ours cap=d law=a",
+    ]
+
+    id = negotiate(root, lines, "sign")
+    expect root.get("/trades").json_at("trades")
+      == `[{"we_conceded":"cap","they_conceded":"law","deals":1,"signed":1}]`
+    expect root.get("/deals/{id}/history").json_at("swaps")
+      == `[{"round":3,"drafts":[4,5],"we_conceded":["cap"],"they_conceded":["law"]}]`
+  })
+}
+
 test "a clause's trades are those in which either side conceded it, and the limit comes after" {
   with_firm(root => {
     (we_open, they_open) = ("ours cap=a law=a audit=a", "theirs cap=d law=d audit=d")
