@@ -1,3 +1,4 @@
+import ./drafts { Side }
 import ./samples { exchange, three_clauses }
 
 // The swaps, when these drafts follow a first round in which the sides are far apart.
@@ -38,4 +39,39 @@ test "only what a side still concedes at the end of its turn is swapped" {
 test "reopening a settled clause isn't swapped for anything" {
   expect swaps_after_opening(["ours cap=d law=a", "theirs cap=c law=d"]).is_empty()
   expect swaps_after_opening(["ours cap=b law=d", "theirs cap=d law=c"]).is_empty()
+}
+
+type Rank = Int where 0 <= it <= 3
+
+// A draft, which is from the other side unless it `continues` the turn.
+data Sent { continues: Bool, ranks: [Rank; 3] }
+
+fn Side.other(self) -> Side {
+  if self is :ours { :theirs } else { :ours }
+}
+
+fn drafts_from(opener: Side, all_sent: [Sent]) -> List<Draft> {
+  var side = opener, made = List<Draft>()
+  for sent in all_sent {
+    if not made.is_empty() and not sent.continues { side = side.other() }
+    ids = sent.ranks.map(rank => ["a", "b", "c", "d"][rank])
+    made.push(samples.draft("{side.name} audit={ids[0]} cap={ids[1]} law={ids[2]}"))
+  }
+
+  made
+}
+
+fn exchanged(posted: [Draft]) -> List<(List<Text>, List<Text>)> {
+  swaps_in(posted, three_clauses()).map(swap => (swap.we_conceded, swap.they_conceded))
+}
+
+// If the other side had sent its opening first, it would concede nothing by repeating it, and every
+// round would begin one turn earlier.
+test "the swaps are the same whichever side sent the first draft" (opener: Side, sent: [Sent; 12]) {
+  posted = drafts_from(opener, sent)
+  for at, opening in posted {
+    if opening.side == opener or posted.get(at + 1)?.side == opening.side { continue }
+    expect exchanged([opening] + posted) == exchanged(posted)
+    return
+  }
 }
