@@ -3,7 +3,6 @@
 ## Open questions
 The owner has answered these, and the program doesn't follow the answers yet.
 
-- **Is a concession that's only answered in the next round a swap?** Yes.
 - **May a lawyer bar every partner and admin from a new deal?** No.
 - **Should the playbook have a limit?** Yes, 500 clauses.
 
@@ -22,11 +21,15 @@ The owner has answered these, and the program doesn't follow the answers yet.
 9. Every position in a saved draft is in the playbook.
 10. However late or often a post or a withdrawal is repeated, it never brings back a draft that was
     withdrawn, or removes its correction.
+11. Whether two concessions are a swap doesn't depend on which side sent the first draft, or on where
+    a round begins.
 
 ## Other rules
 The owner has decided these, and the exception to rule 7:
 - A round is one side's turn and the other side's answer. Drafts that one side sends in a row are
   one turn.
+- For a swap, SPEC.md's "same round" means any turn and the very next, whichever side goes first. So
+  a turn can be in two swaps.
 - In a swap, only where a turn began and ended counts. So a side's first turn concedes nothing, and
   after a turn of several drafts, a history's moves can show a concession that its swaps don't, or
   the reverse.

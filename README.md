@@ -52,7 +52,7 @@ Bodies are JSON, and an error is `{"error", "message"}`, often with a `field`. T
 | `POST /deals/:deal/sign`, `POST /deals/:deal/abandon` | lawyer | Closes a deal |
 | `POST /deals/:deal/resume` | partner | Opens it again |
 | `GET /deals/:deal/bars`, `PUT` or `DELETE /deals/:deal/bars/:member` | partner | Lists, sets or lifts bars |
-| `GET /deals/:deal/history` | lawyer | Each clause's moves, and each round's swaps |
+| `GET /deals/:deal/history` | lawyer | Each clause's moves, and the swaps, earliest first |
 | `GET /deals/:deal/clauses/:clause/precedents` | lawyer | How other deals went on from the same two positions, with the newest 20 move by move |
 | `GET /clauses/:clause/outcomes` | partner | Typical outcomes, rounds needed, and how often each opening `held` |
 | `GET /trades?clause&limit` | lawyer | The pairs of concessions that were swapped, commonest first |
@@ -69,6 +69,9 @@ how many were `signed`.
 | `concession` | Gives ground, which for us is down the list, and for them is up it |
 | `hardening` | Asks for more on a disputed clause |
 | `reopening` | Leaves a settled position, in either direction |
+
+A swap is a turn and the very next, in which the two sides conceded on different clauses. Its `drafts`
+are the numbers of each turn's last draft, and its `round` is that of the later turn.
 
 A clause has up to 50 positions, a draft up to 200 clauses, and a deal up to 200 drafts. Reports read
 every deal. Over 20,000 deals of 10 drafts and 30 clauses, each took 0.2 to 0.8 s, and the server's

@@ -13,7 +13,8 @@ test "a deal's history has its offers, concessions, reopened points and swaps" {
     ])
 
     history = root.get("/deals/{id}/history")
-    expect history.json_at("swaps") == `[{"round":2,"we_conceded":["cap"],"they_conceded":["law"]}]`
+    expect history.json_at("swaps")
+      == `[{"round":2,"drafts":[3,4],"we_conceded":["cap"],"they_conceded":["law"]}]`
     expect history.text_at("clauses.0.clause") == "audit"
     expect history.text_at("clauses.0.moves.2.kind") == "reopening"
     expect history.json_at("clauses.0.is_settled") == "false"

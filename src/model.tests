@@ -43,9 +43,12 @@ pub fn Matter.version_of(self, number: Int) -> Int {
 
 fn indexes(papers: [Paper]) -> List<Int> { List.filled_by(papers.size, at => at) }
 
-fn round_of(papers: [Paper], at: Int) -> Int {
-  indexes(papers[..at]).count(i => papers[i].side != papers[i + 1].side) / 2 + 1
+// Turns are numbered from 0.
+fn turn_of(papers: [Paper], at: Int) -> Int {
+  indexes(papers[..at]).count(i => papers[i].side != papers[i + 1].side)
 }
+
+fn round_of(papers: [Paper], at: Int) -> Int { turn_of(papers, at) / 2 + 1 }
 
 // The indexes of the papers that changed how the clause stood.
 fn changes(papers: [Paper], clause: Str) -> List<Int> {
@@ -77,25 +80,37 @@ fn moves(papers: [Paper], clause: Str, rankings: Rankings) -> List<Move> {
   })
 }
 
-fn conceded_in(papers: [Paper], round: Int, side: Str, rankings: Rankings) -> List<Text> {
-  turn = indexes(papers).filter(at => papers[at].side == side and round_of(papers, at) == round)
-  if turn.is_empty() { return [] }
-  (earlier, later) = (papers[..turn[0]], papers[..turn[0] + turn.size])
+// How many papers had been sent by the end of this turn.
+fn sent_by(papers: [Paper], turn: Int) -> Int {
+  indexes(papers).count(at => turn_of(papers, at) <= turn)
+}
+
+// What a side conceded in this turn or the next, whichever was its own.
+fn conceded_in(papers: [Paper], turn: Int, side: Str, rankings: Rankings) -> List<Text> {
+  own = if papers[sent_by(papers, turn) - 1].side == side { turn } else { turn + 1 }
+  (earlier, later) = (papers[..sent_by(papers, own - 1)], papers[..sent_by(papers, own)])
   clause_ids.filter(clause => concedes(earlier, later, side, clause, rankings))
 }
 
-data Swap is Json { round: Int, we_conceded: List<Text>, they_conceded: List<Text> }
+data Swap is Json {
+  round: Int,
+  drafts: List<Int>,
+  we_conceded: List<Text>,
+  they_conceded: List<Text>,
+}
 
 fn Swap.trades(self, given: Str, gained: Str) -> Bool {
   given != gained and @we_conceded.has(given) and @they_conceded.has(gained)
 }
 
 fn swaps(papers: [Paper], rankings: Rankings) -> List<Swap> {
+  if papers.is_empty() { return [] }
   List
-    .filled_by(papers.size, at => Swap {
-      round: at + 1,
-      we_conceded: conceded_in(papers, at + 1, "ours", rankings),
-      they_conceded: conceded_in(papers, at + 1, "theirs", rankings),
+    .filled_by(turn_of(papers, papers.size - 1), turn => Swap {
+      round: round_of(papers, sent_by(papers, turn + 1) - 1),
+      drafts: [sent_by(papers, turn), sent_by(papers, turn + 1)],
+      we_conceded: conceded_in(papers, turn, "ours", rankings),
+      they_conceded: conceded_in(papers, turn, "theirs", rankings),
     })
     .filter(swap => clause_ids.any(given => clause_ids.any(gained => swap.trades(given, gained))))
 }

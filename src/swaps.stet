@@ -1,12 +1,17 @@
-// Finds the concessions that the two sides swapped in each round.
+// Finds the concessions that the two sides swapped.
 import ./drafts { Draft, Standing }
 import ./moves { kind_of }
 import ./playbook { Playbook }
 
-// A round in which we conceded on one clause and they conceded on another.
-pub data Swap { round: Int, we_conceded: List<Text>, they_conceded: List<Text> }
+// A turn and the very next, in which we conceded on one clause and they conceded on another.
+pub data Swap {
+  round: Int,        // the later turn's
+  drafts: [Int; 2],  // the number of each turn's last draft
+  we_conceded: List<Text>,
+  they_conceded: List<Text>,
+}
 
-// Every draft has to state each clause of the one before it, as a Deal's do.
+// Earliest first. Every draft has to state each clause of the one before it, as a Deal's do.
 pub fn swaps_in(drafts: [Draft], playbook: Playbook) -> List<Swap> {
   // A turn counts as its last draft, so what a side takes back before it's answered isn't traded.
   var turns = List<Size>()
@@ -15,20 +20,27 @@ pub fn swaps_in(drafts: [Draft], playbook: Playbook) -> List<Swap> {
   }
 
   // In the first round neither side has an earlier turn to concede from.
-  var swaps = List<Swap>()
-  for round in 2..=turns.size / 2 {
-    first = 2 * (round - 1)
-    (opening, answer) = (drafts[turns[first]], drafts[turns[first + 1]])
-    (earlier_opening, earlier_answer) = (drafts[turns[first - 2]], drafts[turns[first - 1]])
-    by_opener = conceded(opening, earlier_opening, earlier_answer, playbook)
-    by_answerer = conceded(answer, earlier_answer, opening, playbook)
+  var swaps = List<Swap>(), offered = List<Text>()  // what the previous turn conceded
+  for turn in 2..turns.size {
+    (previous, last) = (turns[turn - 1], turns[turn])
+    answered = conceded(drafts[last], drafts[turns[turn - 2]], drafts[previous], playbook)
 
     // Meeting in the middle on one clause is a compromise, and not a trade.
-    if not by_opener.any(given => by_answerer.any(gained => gained != given)) { continue }
-    swaps.push(match opening.side {
-      :ours => Swap { round, we_conceded: by_opener, they_conceded: by_answerer }
-      :theirs => Swap { round, we_conceded: by_answerer, they_conceded: by_opener }
-    })
+    if offered.any(given => answered.any(gained => gained != given)) {
+      (we_conceded, they_conceded) = match drafts[last].side {
+        :ours => (answered, offered)
+        :theirs => (offered, answered)
+      }
+
+      swaps.push(Swap {
+        round: turn / 2 + 1,
+        drafts: [previous + 1, last + 1],
+        we_conceded,
+        they_conceded,
+      })
+    }
+
+    offered = answered
   }
 
   swaps

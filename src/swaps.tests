@@ -7,33 +7,45 @@ fn swaps_after_opening(lines: List<Str>) -> List<Swap> {
   swaps_in(exchange(opening + lines), three_clauses())
 }
 
-fn cap_for_law(round: Int) -> List<Swap> {
-  [Swap { round, we_conceded: ["cap"], they_conceded: ["law"] }]
+fn cap_for_law(round: Int, drafts: [Int; 2]) -> List<Swap> {
+  [Swap { round, drafts, we_conceded: ["cap"], they_conceded: ["law"] }]
 }
 
 test "concessions on different clauses in one round are a swap, whichever side begins" {
-  expect swaps_after_opening(["ours cap=b law=a", "theirs cap=d law=a"]) == cap_for_law(2)
+  expect swaps_after_opening(["ours cap=b law=a", "theirs cap=d law=a"]) == cap_for_law(2, [3, 4])
 
   they_begin = ["theirs cap=d law=d", "ours cap=a law=a", "theirs cap=d law=a", "ours cap=b law=a"]
-  expect swaps_in(exchange(they_begin), three_clauses()) == cap_for_law(2)
+  expect swaps_in(exchange(they_begin), three_clauses()) == cap_for_law(2, [3, 4])
 }
 
-test "a concession that's unanswered in its round isn't a swap" {
+test "a concession that's answered as the next round begins is a swap" {
+  expect swaps_after_opening(["ours cap=a law=a", "theirs cap=d law=a", "ours cap=b law=a"])
+    == cap_for_law(3, [4, 5])
+}
+
+test "a concession that's unanswered in the next turn isn't a swap" {
   expect swaps_in([], three_clauses()).is_empty()
   expect swaps_after_opening(["ours cap=b law=a"]).is_empty()
-  expect swaps_after_opening(["ours cap=a law=a", "theirs cap=d law=a", "ours cap=b law=a"])
-    .is_empty()
+  expect swaps_after_opening([
+    "ours cap=b law=a", "theirs cap=d law=d", "ours cap=b law=a", "theirs cap=d law=c",
+  ]).is_empty()
 }
 
 test "meeting in the middle on one clause isn't a swap" {
   expect swaps_after_opening(["ours cap=b law=a", "theirs cap=c law=d"]).is_empty()
+  expect swaps_after_opening(["ours cap=a law=a", "theirs cap=c law=d", "ours cap=b law=a"])
+    .is_empty()
 }
 
 test "only what a side still concedes at the end of its turn is swapped" {
   expect swaps_after_opening(["ours cap=b law=a", "ours cap=a law=a", "theirs cap=d law=a"])
     .is_empty()
   expect swaps_after_opening(["ours cap=c law=a", "ours cap=b law=a", "theirs cap=d law=a"])
-    == cap_for_law(2)
+    == cap_for_law(2, [4, 5])
+
+  offer: List<Str> = ["ours cap=a law=a", "theirs cap=d law=c", "ours cap=b law=a"]
+  expect swaps_after_opening(offer + ["ours cap=c law=a"]) == cap_for_law(3, [4, 6])
+  expect swaps_after_opening(offer + ["ours cap=a law=a"]).is_empty()
 }
 
 test "reopening a settled clause isn't swapped for anything" {

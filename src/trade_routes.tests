@@ -47,6 +47,25 @@ test "on our paper, a concession of theirs that we answer in the next draft is a
   })
 }
 
+test "a turn can be in two swaps, whose pair counts once" {
+  with_firm(root => {
+    id = negotiate(root, [
+      "theirs cap=d law=d",
+      "ours cap=a law=a",
+      "theirs cap=d law=d",
+      "ours cap=b law=a",
+      "theirs cap=d law=c",
+      "ours cap=c law=a",
+    ])
+
+    first = `{"round":3,"drafts":[4,5],"we_conceded":["cap"],"they_conceded":["law"]}`
+    second = `{"round":3,"drafts":[5,6],"we_conceded":["cap"],"they_conceded":["law"]}`
+    expect root.get("/deals/{id}/history").json_at("swaps") == "[{first},{second}]"
+    expect root.get("/trades").json_at("trades")
+      == `[{"we_conceded":"cap","they_conceded":"law","deals":1,"signed":0}]`
+  })
+}
+
 test "a clause's trades are those in which either side conceded it, and the limit comes after" {
   with_firm(root => {
     (we_open, they_open) = ("ours cap=a law=a audit=a", "theirs cap=d law=d audit=d")

@@ -4,8 +4,7 @@ import ./deals { Deal }
 import ./playbook { Playbook }
 import ./swaps { Swap, swaps_in }
 
-// `deals` is how many deals had this trade in some round, and `signed` how many of those were
-// signed.
+// `deals` is how many deals had this trade, and `signed` how many of those were signed.
 pub data Trade is Json { we_conceded: Text, they_conceded: Text, deals: Int = 0, signed: Int = 0 }
 
 pub type Trades { pub readonly deals: Int = 0, by_pair: Map<(Text, Text), Trade> = Map() }
@@ -33,7 +32,7 @@ pub spec fn is_traded(swaps: [Swap], given: Text, gained: Text) -> Bool {
   given != gained and is_swapped(swaps, given, gained)
 }
 
-// A deal counts once for each pair, however many rounds it took to trade it.
+// A deal counts once for each pair, however many of its swaps traded it.
 pub fn Trades.add(edit self, deal: Deal, playbook: Playbook) {
   spec swaps = swaps_in(deal.drafts, playbook)
   claim @deals == old @deals + 1
@@ -99,7 +98,7 @@ spec fn has_pair(gained_for: Map<Text, Set<Text>>, given: Text, gained: Text) ->
   gained_for.get(given) is some(gains) and gains.has(gained)
 }
 
-// For each clause that we conceded, those that they conceded in the same round.
+// For each clause that we conceded, those that they conceded in the same swap.
 fn gains_by_concession(swaps: [Swap]) -> Map<Text, Set<Text>> {
   claim every ours: Text {
     every theirs: Text {
