@@ -1,6 +1,6 @@
 import tasks
-import server/scenarios { kill, start }
-import ./firm { hire, open_deal, post_draft, with_firm }
+import server/scenarios { Reply, TestClient, kill, start }
+import ./firm { hire, open_deal, post_draft, set_access, with_firm }
 
 with scenarios
 
@@ -58,6 +58,28 @@ test "a deal can be barred from its start, and a mistyped member opens no deal" 
     expect lee.client.post("/deals", form.put("barred", [kim.id]).finish()).status() == 201
     expect root.get("/deals").int_at("deals.size") == 1
     expect kim.client.get("/deals").int_at("deals.size") == 0
+  })
+}
+
+fn open_barring(member: TestClient, barred: List<Text>) -> Reply {
+  form = json.object().put("name", "Hosting").put("kind", "saas").put("counterparty", "Acme")
+  member.post("/deals", form.put("barred", barred).finish())
+}
+
+test "a lawyer can't open a deal that's hidden from every partner and admin" {
+  with_firm(root => {
+    root_id = root.get("/members").text_at("members.0.id")
+    (pat, lee) = (hire(root, "pat", "partner"), hire(root, "lee"))
+    hidden = open_barring(lee.client, [root_id, pat.id])
+    expect hidden.status() == 409 and hidden.text_at("error") == "no_partner"
+    expect lee.client.get("/deals").int_at("deals.size") == 0
+
+    expect open_barring(lee.client, [root_id]).status() == 201
+    expect open_barring(pat.client, [root_id, lee.id]).status() == 201
+
+    expect set_access(root, pat.id, "partner", is_disabled: true).status() == 200
+    expect open_barring(lee.client, [root_id]).text_at("error") == "no_partner"
+    expect lee.client.get("/deals").int_at("deals.size") == 1
   })
 }
 
