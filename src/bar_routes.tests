@@ -1,6 +1,7 @@
 import tasks
 import server/scenarios { Reply, TestClient, kill, start }
 import ./firm { hire, open_deal, post_draft, set_access, with_firm }
+import ./roles { Role }
 
 with scenarios
 
@@ -80,6 +81,45 @@ test "a lawyer can't open a deal that's hidden from every partner and admin" {
     expect set_access(root, pat.id, "partner", is_disabled: true).status() == 200
     expect open_barring(lee.client, [root_id]).text_at("error") == "no_partner"
     expect lee.client.get("/deals").int_at("deals.size") == 1
+  })
+}
+
+data Colleague { role: Role, is_dismissed: Bool, is_barred: Bool }
+type Colleagues = List<Colleague> where it.size <= 4
+
+test "a deal opens just when someone will be able to resume it" (
+  opener_role: Role,
+  is_root_barred: Bool,
+  colleagues: Colleagues,
+) {
+  with_firm(root => {
+    opener = hire(root, "opener", opener_role.name).client
+    var barred = List<Text>(), unbarred: List<TestClient> = [opener]
+    if is_root_barred {
+      barred.push(root.get("/members").text_at("members.0.id"))
+    } else {
+      unbarred.push(root)
+    }
+
+    for at, colleague in colleagues {
+      person = hire(root, "colleague{at}")
+      expect set_access(root, person.id, colleague.role.name, colleague.is_dismissed).status()
+        == 200
+      if colleague.is_barred { barred.push(person.id) } else { unbarred.push(person.client) }
+    }
+
+    // A deal with no bars shows whether any of the others is allowed to resume one.
+    plain = open_deal(opener, "Plain")
+    has_help = unbarred.any(client => client.post("/deals/{plain}/resume", "").status() == 200)
+
+    opened = open_barring(opener, barred)
+    expect opened.status() == if has_help { 201 } else { 409 }
+    expect opener.get("/deals").int_at("deals.size") == if has_help { 2 } else { 1 }
+    if has_help {
+      id = opened.text_at("id")
+      expect opener.post("/deals/{id}/abandon", "").status() == 200
+      expect unbarred.any(client => client.post("/deals/{id}/resume", "").status() == 200)
+    }
   })
 }
 
