@@ -3,7 +3,6 @@
 ## Open questions
 The owner has answered these, and the program doesn't follow the answers yet.
 
-- **May a lawyer bar every partner and admin from a new deal?** No.
 - **Should the playbook have a limit?** Yes, 500 clauses.
 
 ## Rules that must always hold
@@ -23,6 +22,7 @@ The owner has answered these, and the program doesn't follow the answers yet.
     withdrawn, or removes its correction.
 11. Whether two concessions are a swap doesn't depend on which side sent the first draft, or on where
     a round begins.
+12. A deal is only opened if some partner or admin is neither barred from it nor dismissed.
 
 ## Other rules
 The owner has decided these, and the exception to rule 7:
@@ -53,6 +53,10 @@ The rest:
   admin and isn't dismissed.
 - An admin can't get a new code until another admin has demoted them, and nor can anyone who's
   dismissed.
+- For rule 12, a partner who's been invited counts before they've joined. `unknown_member` and
+  `own_bar` come before `no_partner`.
+- A demotion or a dismissal can still leave a deal with no partner, until someone who sees it is made
+  one.
 - Nobody can bar themselves. A partner can set a bar even when the store has filled its memory.
 - A clause's id, a position's id and a deal's kind are 1 to 40 lower-case letters, digits or hyphens.
 - A clause's positions can be added to, reworded and reordered, but no position or clause is removed.

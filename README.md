@@ -43,7 +43,7 @@ Bodies are JSON, and an error is `{"error", "message"}`, often with a `field`. T
 | `POST /logout`, `PUT /me/password` `{old_password, password}` | lawyer | Ends the session, or changes the password |
 | `GET /members`, `GET /clauses`, `GET /clauses/:clause` | lawyer | The firm's people, and its playbook |
 | `PUT /clauses/:clause` `{title, positions}` | partner | Saves a clause's ranked list, best first |
-| `POST /deals` `{name, kind, counterparty, value?, barred?}` | lawyer | Opens a deal. `barred` lists members' ids |
+| `POST /deals` `{name, kind, counterparty, value?, barred?}` | lawyer | Opens a deal. `barred` lists members' ids, and has to leave a partner or admin who isn't dismissed |
 | `GET /deals?limit&before` | lawyer | Lists deals, newest first. Pass a page's `next` as `before` |
 | `GET /deals/:deal`, `PUT /deals/:deal` | lawyer | Shows or corrects a deal's details |
 | `POST /deals/:deal/drafts` `{number, version?, side, positions}` | lawyer | Records the next draft, from `ours` or `theirs`. Its `version`, which is 1 if it's left out, has to be the one that it would get |
@@ -123,7 +123,7 @@ or a closed deal's status.
 
 **Only tested:** which concessions make a swap, and the kind of each move, apart from when it's a
 reopening and that a concession gives ground; how a history is put together, and the moves that are
-shown for a precedent; roles, sign-in and when an invitation code works; that replies to writes
+shown for a precedent; roles, sign-in and when an invitation code works; that a new deal leaves a partner unbarred; that replies to writes
 don't reveal a barred deal, with the exception in NOTES.md; that a bar gets through when memory is
 full; and that drafts survive races, crashes and a failing disk. Each deal's history and all three
 reports are compared whole against a plain model, with filters, bars, late clauses, withdrawals,

@@ -95,7 +95,19 @@ pub fn State.add_deal(edit self, tx: Tx, details: Details, barred: [Text]) -> Te
 
   // No stored reply shows this deal, and withholding theirs would tell them that it exists.
   for member in barred { @insert_bar(tx, id, member) }
+
+  // Otherwise nobody could resume the deal, or change its bars.
+  if not @is_seen_by_partner(tx, id) {
+    fail error.conflict("A partner or an admin has to be able to see the deal.", code: "no_partner")
+  }
+
   id
+}
+
+fn State.is_seen_by_partner(self, tx: Tx, deal: Str) -> Bool {
+  tx.members.list().items.any(member => {
+    member.role >= Role.partner.level and not member.disabled and not @is_barred(member.id, deal)
+  })
 }
 
 // Returns the deal as `change` left it.

@@ -84,6 +84,15 @@ test "a lawyer can't open a deal that's hidden from every partner and admin" {
   })
 }
 
+test "a mistyped member or a lawyer's own bar is refused before a missing partner" {
+  with_firm(root => {
+    root_id = root.get("/members").text_at("members.0.id")
+    lee = hire(root, "lee")
+    expect open_barring(lee.client, [root_id, "kim"]).text_at("error") == "unknown_member"
+    expect open_barring(lee.client, [root_id, lee.id]).text_at("error") == "own_bar"
+  })
+}
+
 data Colleague { role: Role, is_dismissed: Bool, is_barred: Bool }
 type Colleagues = List<Colleague> where it.size <= 4
 
