@@ -1,4 +1,4 @@
-import server/scenarios { anonymous, kill, start }
+import server/scenarios { TestClient, anonymous, kill, start }
 import ./firm { hire, log_in, put_clause, with_server }
 
 with scenarios
@@ -36,5 +36,24 @@ test "every lawyer can read the playbook, and strangers can't" {
     expect lee.get("/clauses/cap").text_at("positions.2.grade") == "unacceptable"
     expect lee.get("/clauses/audit").status() == 404
     expect anonymous().get("/clauses").status() == 401
+  })
+}
+
+fn fill_playbook(partner: TestClient, clauses: Size) {
+  for at in 0..clauses {
+    expect put_clause(partner, "clause-{at}", ["a"]).status() == 201
+  }
+}
+
+test "the playbook holds 500 clauses, which can still be revised" {
+  with_server(() => {
+    root = log_in("root")
+    fill_playbook(root, 499)
+    expect put_clause(root, "cap", ["1x"]).status() == 201
+
+    refused = put_clause(root, "law", ["ours"])
+    expect refused.status() == 409 and refused.text_at("error") == "too_many_clauses"
+    expect root.get("/clauses").int_at("clauses.size") == 500
+    expect put_clause(root, "cap", ["1x", "2x"]).status() == 200
   })
 }
