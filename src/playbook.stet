@@ -1,5 +1,8 @@
 // The firm's playbook: for each clause, its positions from most preferred to least.
 
+// The trades report keeps a total for each pair of clauses, and those have to fit in one request.
+pub const max_clauses = 500
+
 fn is_slug(text: Str) -> Bool {
   1 <= text.size <= 40 and text.bytes.all(byte => byte is 'a'..='z' | '0'..='9' | '-')
 }

@@ -8,7 +8,7 @@ import server/saved_state { Tx }
 import server/store
 import ./deals { Deal, Details }
 import ./drafts { Draft, latest_match, standing }
-import ./playbook { Clause, Playbook }
+import ./playbook { Clause, Playbook, max_clauses }
 import ./roles { Role }
 
 pub data Bar { set_by: Text, set_at: Moment }
@@ -87,6 +87,11 @@ pub State is saved_state.Stored {
 
     kept_positions = tx.keeps_rule("no clause or position is ever dropped", keeps_positions)
     proved require kept_positions
+
+    // Data from before there was a limit may already be past it.
+    has_room = clauses.size() <= max(max_clauses, before.clauses.size())
+    kept_room = tx.keeps_rule("the playbook never grows past its limit", has_room)
+    proved require kept_room
 
     keeps_drafts = deals.all_changes(before.deals, (_, old_deal, new_deal) => {
       earlier = old_deal else return true

@@ -23,7 +23,10 @@ fn starting_state() -> State {
 }
 
 fn is_allowed(member_id: Str, role: Role, make_edit: fn(edit State)) -> Bool {
-  before = starting_state()
+  is_allowed_from(starting_state(), member_id, role, make_edit)
+}
+
+fn is_allowed_from(before: State, member_id: Str, role: Role, make_edit: fn(edit State)) -> Bool {
   var after = copy before, tx = saved_state.fake_tx(member_id, Moment.epoch(), role.level)
   make_edit(edit after)
   saved_state.run_rules(before, after, edit tx)
@@ -39,6 +42,22 @@ test "no clause or position is ever dropped" {
   expect is_allowed("pat", :partner, state => state.clauses.put("cap", cap(["high", "low"])))
   expect not is_allowed("pat", :partner, state => state.clauses.put("cap", cap(["low"])))
   expect not is_allowed("pat", :partner, state => state.clauses.remove("cap"))
+}
+
+fn with_clauses(count: Size) -> State {
+  var state = State {}
+  for at in 0..count { state.clauses.put("clause-{at}", cap(["low"])) }
+  state
+}
+
+test "the playbook never grows past its limit" {
+  count = each(499, 500, 501)
+  before = with_clauses(count)
+  expect is_allowed_from(before, "pat", :partner, state => state.clauses.put("law", cap(["ours"])))
+    == (count == 499)
+  expect is_allowed_from(before, "pat", :partner, state => state.clauses.put("clause-0", cap([
+    "low", "high",
+  ])))
 }
 
 fn may_become(id: Str, lines: [Str], status: Status = :open) -> Bool {

@@ -46,24 +46,34 @@ pub const most_positions = 50
 
 data Position is Json { id: Text, grade: Text, wording: Text }
 
-// Saves clauses that each have the most positions allowed. Both are named by `longest_id`.
-pub fn save_playbook(api: web.Client, clauses: Size, wording: Str) {
+// Saves a clause that has the most positions allowed. Both are named by `longest_id`.
+pub fn save_clause(api: web.Client, clause: Int, wording: Str) {
   positions = List.filled_by(most_positions, rank => {
     Position { id: longest_id(rank), grade: "acceptable", wording }
   })
 
   form = json.object().put("title", "Any").put("positions", positions).finish()
-  for clause in 0..clauses {
-    _ = api.request("/clauses/{longest_id(clause)}", web.Request {
-      method: "PUT",
-      body: :json(form),
-    })
-  }
+  _ = api.request("/clauses/{longest_id(clause)}", web.Request { method: "PUT", body: :json(form) })
+}
+
+pub fn save_playbook(api: web.Client, clauses: Size, wording: Str) {
+  for clause in 0..clauses { save_clause(api, clause, wording) }
 }
 
 // The side puts each of the first `clauses` at the position that has this rank.
 pub fn post_draft(api: web.Client, deal: Str, number: Int, side: Str, clauses: Size, rank: Int) {
-  positions = Map.of_pairs(List.filled_by(clauses, at => (longest_id(at), longest_id(rank))))
+  post_draft_on(api, deal, number, side, List.filled_by(clauses, at => at), rank)
+}
+
+pub fn post_draft_on(
+  api: web.Client,
+  deal: Str,
+  number: Int,
+  side: Str,
+  clauses: [Int],
+  rank: Int,
+) {
+  positions = Map.of(clauses, clause => (longest_id(clause), longest_id(rank)))
   form = json.object().put("number", number).put("side", side).put("positions", positions)
   _ = api.post("/deals/{deal}/drafts", :json(form.finish()))
 }
