@@ -1,9 +1,7 @@
 # Notes
 
 ## Open questions
-The owner has answered these, and the program doesn't follow the answers yet.
-
-- **Should the playbook have a limit?** Yes, 500 clauses.
+None.
 
 ## Rules that must always hold
 1. Each deal counts exactly once in a clause's totals, however many drafts it took.
@@ -23,6 +21,8 @@ The owner has answered these, and the program doesn't follow the answers yet.
 11. Whether two concessions are a swap doesn't depend on which side sent the first draft, or on where
     a round begins.
 12. A deal is only opened if some partner or admin is neither barred from it nor dismissed.
+13. The playbook never grows past 500 clauses, and at that size `GET /trades` doesn't run out of
+    memory, even if every pair was swapped.
 
 ## Other rules
 The owner has decided these, and the exception to rule 7:
@@ -60,6 +60,8 @@ The rest:
 - Nobody can bar themselves. A partner can set a bar even when the store has filled its memory.
 - A clause's id, a position's id and a deal's kind are 1 to 40 lower-case letters, digits or hyphens.
 - A clause's positions can be added to, reworded and reordered, but no position or clause is removed.
+- An existing clause can always be revised. Data that already has more than 500 keeps them all, but
+  takes no new one, and its trades may still fail with 507.
 - A post is refused as `closed`, then `not_next_draft`, then `other_version`, before its positions
   are looked up in the playbook.
 - A draft may raise a new clause, but has to state every clause of the draft before it. To record a

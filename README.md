@@ -73,8 +73,14 @@ how many were `signed`.
 A swap is a turn and the very next, in which the two sides conceded on different clauses. Its `drafts`
 are the numbers of each turn's last draft, and its `round` is that of the later turn.
 
-A clause has up to 50 positions, a draft up to 200 clauses, and a deal up to 200 drafts. Reports read
-every deal. Over 20,000 deals of 10 drafts and 30 clauses, each took 0.2 to 0.8 s, and the server's
+The playbook has up to 500 clauses, and since none can be removed, that's final. A clause has up to 50
+positions, a draft up to 200 clauses, and a deal up to 200 drafts.
+
+A position's wording has up to 2,000 characters. `GET /clauses` isn't paged, so it only holds about
+125 MB of wording in all, counted as JSON, and past that it can fail with 507. A full playbook fits
+if its characters average two bytes or less. `GET /clauses/:clause` works either way.
+
+Reports read every deal. Over 20,000 deals of 10 drafts and 30 clauses, each took 0.2 to 0.8 s, and the server's
 memory peaked at 750 MB.
 
 ## What's proved, and what isn't
@@ -95,6 +101,7 @@ Of every route that saves:
   a deal's drafts in any other way. No deal is deleted.
 - A deal is only signed when every clause of its last draft is settled.
 - No clause or position is dropped, and every position in a saved draft is in the playbook.
+- The playbook never grows past 500 clauses.
 - Nobody changes a deal that they're barred from, or sets or lifts their own bar.
 
 Of the reports, which cover just the similar deals that the caller isn't barred from:
@@ -125,7 +132,7 @@ or a closed deal's status.
 reopening and that a concession gives ground; how a history is put together, and the moves that are
 shown for a precedent; roles, sign-in and when an invitation code works; that a new deal leaves a partner unbarred; that replies to writes
 don't reveal a barred deal, with the exception in NOTES.md; that a bar gets through when memory is
-full; and that drafts survive races, crashes and a failing disk. Each deal's history and all three
+full; that a playbook with room takes a clause, and the trades of a full one fit in memory; and that drafts survive races, crashes and a failing disk. Each deal's history and all three
 reports are compared whole against a plain model, with filters, bars, late clauses, withdrawals,
 resumed deals and a reordered playbook.
 

@@ -3,7 +3,7 @@ import error
 import json { Json }
 import server/http { Request, Response, SignedIn }
 import server/verbs { Verbs }
-import ./playbook { Clause, ClauseId, Ranking, Title }
+import ./playbook { Clause, ClauseId, Ranking, Title, max_clauses }
 import ./roles { Partner }
 import ./state { database }
 
@@ -39,6 +39,10 @@ fn save(partner: Partner, request: Request, clause: ClauseId, form: ClauseForm) 
     earlier = state.clauses.get(clause)
     if earlier is some(current) and not revised.keeps_positions_of(current) {
       fail error.conflict("A revision has to keep every position.", code: "position_dropped")
+    }
+
+    if earlier is none and state.clauses.size() >= max_clauses {
+      fail error.conflict("The playbook has too many clauses.", code: "too_many_clauses")
     }
 
     state.clauses.put(clause, revised)

@@ -1,3 +1,4 @@
+import tasks
 import server/scenarios { TestClient, anonymous, kill, start }
 import ./firm { hire, log_in, put_clause, with_server }
 
@@ -55,5 +56,19 @@ test "the playbook holds 500 clauses, which can still be revised" {
     expect refused.status() == 409 and refused.text_at("error") == "too_many_clauses"
     expect root.get("/clauses").int_at("clauses.size") == 500
     expect put_clause(root, "cap", ["1x", "2x"]).status() == 200
+  })
+}
+
+test "when several partners add a 500th clause at once, one of them does" {
+  with_server(() => {
+    root = log_in("root")
+    partners = [root, hire(root, "pat", "partner").client, hire(root, "sam", "partner").client]
+    fill_playbook(root, 499)
+    statuses = simulate(only: [], () => {
+      tasks.map_index(3, i => put_clause(partners[i], "new-{i}", ["a"]).status())
+    })
+
+    expect statuses.sorted() == [201, 409, 409]
+    expect root.get("/clauses").int_at("clauses.size") == 500
   })
 }

@@ -56,6 +56,16 @@ pub fn save_clause(api: web.Client, clause: Int, wording: Str) {
   _ = api.request("/clauses/{longest_id(clause)}", web.Request { method: "PUT", body: :json(form) })
 }
 
+// Returns false if the server refuses it with 409.
+pub fn try_to_save_clause(api: web.Client, clause: Int) -> Bool {
+  save_clause(api, clause, "") catch failure {
+    if failure.code != "409" { fail failure }
+    return false
+  }
+
+  true
+}
+
 pub fn save_playbook(api: web.Client, clauses: Size, wording: Str) {
   for clause in 0..clauses { save_clause(api, clause, wording) }
 }

@@ -6,10 +6,7 @@ import ./built { check_number, longest_id }
 // Returns how many clauses were saved. It stops far past what the report could hold.
 fn fill_playbook(api: web.Client) -> Size {
   for clause in 0..1_500 {
-    built.save_clause(api, clause, "") catch failure {
-      if failure.status != 409 { fail failure }
-      return clause
-    }
+    if not built.try_to_save_clause(api, clause) { return clause }
   }
 
   1_500

@@ -1,12 +1,46 @@
 // Gives the built server a playbook that's larger than one request's memory. A deal over two of its
-// clauses has to work on every route, so none may copy the wording of the rest.
+// clauses has to work on every route, so none may copy the wording of the rest. That takes more
+// clauses than the server now accepts, so they're saved as a build with no limit would have.
 import web
-import ./built { check_number, longest_id, post_draft }
+import server/rules
+import server/saved_state
+import server/store
+import /src/playbook { Clause, Position }
+import ./built { check_number, longest_id, most_positions, post_draft }
+
+type State { clauses: store.Table<Text, Clause> = store.Table() }
+State is store.Tables
+
+State is saved_state.Stored {
+  fn rules(_before: State, _after: State, edit _tx: saved_state.Tx) {}
+}
+
+const database = saved_state.Database<State>.new()
+
+fn save_old_playbook(clauses: Size, wording: Str) {
+  positions = List.filled_by(most_positions, rank => {
+    Position { id: longest_id(rank), grade: :acceptable, wording }
+  })
+
+  clause = Clause { title: "Any", positions }
+  with saved_state.Store = database.open() {
+    for at in 0..clauses {
+      database.change(rules.no_caller(), (state, _) => state.clauses.put(longest_id(at), clause))
+    }
+
+    database.close()
+  }
+}
 
 fn main() {
+  save_old_playbook(700, "𝒜".repeat(2_000))  // 280 MB
   server = built.start()
   api = built.log_in("root")
-  built.save_playbook(api, 700, "𝒜".repeat(2_000))  // 280 MB
+
+  // Every clause is still there and can be revised, but none can be added.
+  for at in 0..700 { _ = api.get("/clauses/{longest_id(at)}") }
+  built.save_clause(api, 699, "Revised")
+  if built.try_to_save_clause(api, 700) { panic("a clause was added past the limit") }
 
   deal = built.open_deal(api)
   for at, rank in [0, 9, 4, 4, 0] {
