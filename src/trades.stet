@@ -114,6 +114,13 @@ fn gains_by_concession(swaps: [Swap]) -> Map<Text, Set<Text>> {
       }
     }
 
+    // A turn of ours can be in two swaps in a row, and pairing its clauses again is slow.
+    var gained = swap.they_conceded
+    if swaps.get(done - 1) is some(previous) and previous.we_conceded == swap.we_conceded {
+      paired = Set.of(previous.they_conceded)
+      gained.retain(id => not paired.has(id))
+    }
+
     spec earlier = gained_for
     for at, given in swap.we_conceded {
       invariant every ours: Text {
@@ -124,7 +131,7 @@ fn gains_by_concession(swaps: [Swap]) -> Map<Text, Set<Text>> {
         }
       }
 
-      gained_for.get_or_insert(given, Set()).extend(swap.they_conceded)
+      gained_for.get_or_insert(given, Set()).extend(gained)
     }
   }
 

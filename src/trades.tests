@@ -20,6 +20,20 @@ test "a pair that's traded in two rounds of one deal counts once" {
   expect report([deal(twice, :signed)]) == ["cap for law: 1 of 1"]
 }
 
+test "a concession is traded for those in the turn before it and the turn after" {
+  lines = [
+    "theirs audit=d cap=d law=d",
+    "ours audit=a cap=a law=a",
+    "theirs audit=d cap=d law=c",
+    "ours audit=a cap=b law=a",
+    "theirs audit=c cap=d law=b",
+    "ours audit=b cap=b law=a",
+  ]
+
+  expect report([deal(lines)])
+    == ["audit for law: 0 of 1", "cap for audit: 0 of 1", "cap for law: 0 of 1"]
+}
+
 test "trades have a direction, and the commonest comes first" {
   cap_for_law = after_opening(["ours cap=d law=a", "theirs cap=d law=a"])
   law_for_cap = after_opening(["ours cap=a law=d", "theirs cap=a law=d"])
