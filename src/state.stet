@@ -8,7 +8,7 @@ import server/saved_state { Tx }
 import server/store
 import ./deals { Deal, Details }
 import ./drafts { Draft, latest_match, standing }
-import ./playbook { Clause, Playbook, max_clauses }
+import ./playbook { Clause, Playbook }
 import ./roles { Role }
 
 pub data Bar { set_by: Text, set_at: Moment }
@@ -88,8 +88,9 @@ pub State is saved_state.Stored {
     kept_positions = tx.keeps_rule("no clause or position is ever dropped", keeps_positions)
     proved require kept_positions
 
-    // Data from before there was a limit may already be past it.
-    has_room = clauses.size() <= max(max_clauses, before.clauses.size())
+    // The number is the owner's, so that a slip in `max_clauses` isn't proved too. Data from before
+    // there was a limit may already be past it.
+    has_room = clauses.size() <= max(500, before.clauses.size())
     kept_room = tx.keeps_rule("the playbook never grows past its limit", has_room)
     proved require kept_room
 
