@@ -55,13 +55,13 @@ The rest:
   dismissed.
 - For rule 12, a partner who's been invited counts before they've joined. `unknown_member` and
   `own_bar` come before `no_partner`.
-- A demotion or a dismissal can still leave a deal with no partner, until someone who sees it is made
-  one.
+- A demotion or a dismissal can still leave a deal with no partner, until someone who sees it is
+  made one.
 - Nobody can bar themselves. A partner can set a bar even when the store has filled its memory.
 - A clause's id, a position's id and a deal's kind are 1 to 40 lower-case letters, digits or hyphens.
 - A clause's positions can be added to, reworded and reordered, but no position or clause is removed.
-- An existing clause can always be revised. Data that already has more than 500 keeps them all, but
-  takes no new one, and its trades may still fail with 507.
+- The limit on clauses never stops a revision. Data that already has more than 500 keeps them all,
+  but takes no new one, and its trades may still fail with 507.
 - A post is refused as `closed`, then `not_next_draft`, then `other_version`, before its positions
   are looked up in the playbook.
 - A draft may raise a new clause, but has to state every clause of the draft before it. To record a

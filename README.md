@@ -70,18 +70,19 @@ how many were `signed`.
 | `hardening` | Asks for more on a disputed clause |
 | `reopening` | Leaves a settled position, in either direction |
 
-A swap is a turn and the very next, in which the two sides conceded on different clauses. Its `drafts`
-are the numbers of each turn's last draft, and its `round` is that of the later turn.
+A swap is a turn and the very next, in which the two sides conceded on different clauses. Its
+`drafts` are the numbers of each turn's last draft, and its `round` is that of the later turn.
 
-The playbook has up to 500 clauses, and since none can be removed, that's final. A clause has up to 50
-positions, a draft up to 200 clauses, and a deal up to 200 drafts.
+The playbook has up to 500 clauses, and since none can be removed, that's final. A clause has up to
+50 positions, a draft up to 200 clauses, and a deal up to 200 drafts.
 
 A position's wording has up to 2,000 characters. `GET /clauses` isn't paged, so it only holds about
 125 MB of wording in all, counted as JSON, and past that it can fail with 507. A full playbook fits
 if its characters average two bytes or less. `GET /clauses/:clause` works either way.
 
-Reports read every deal. Over 20,000 deals of 10 drafts and 30 clauses, each took 0.2 to 0.8 s, and the server's
-memory peaked at 750 MB.
+Reports read every deal. Over 20,000 deals of 10 drafts and 30 clauses, each took 0.2 to 0.8 s, and
+the server's memory peaked at 750 MB. Trades take longest over the largest deals: 5 to 10 s for 80
+of them.
 
 ## What's proved, and what isn't
 
@@ -93,8 +94,9 @@ Of one deal:
 - Its moves on a clause are just the drafts that changed a side's position, each in its right round.
 - Adding a draft, withdrawing the last one, signing and abandoning each succeed exactly when they're
   allowed, and leave the other drafts as they were.
-- A post or a withdrawal has to name the draft's version, and a withdrawn version is never used again
-  for its number. So neither succeeds twice, whatever happens to the deal in between.
+- A post or a withdrawal has to name the draft's version, and a withdrawn version is never used
+  again for its number. So neither succeeds twice, whatever is posted, withdrawn, closed or resumed
+  in between.
 
 Of every route that saves:
 - A change can add one draft to the end of an open deal, or take its last one away, and can't alter
@@ -130,11 +132,13 @@ or a closed deal's status.
 
 **Only tested:** which concessions make a swap, and the kind of each move, apart from when it's a
 reopening and that a concession gives ground; how a history is put together, and the moves that are
-shown for a precedent; roles, sign-in and when an invitation code works; that a new deal leaves a partner unbarred; that replies to writes
-don't reveal a barred deal, with the exception in NOTES.md; that a bar gets through when memory is
-full; that a playbook with room takes a clause, and the trades of a full one fit in memory; and that drafts survive races, crashes and a failing disk. Each deal's history and all three
-reports are compared whole against a plain model, with filters, bars, late clauses, withdrawals,
-resumed deals and a reordered playbook.
+shown for a precedent; roles, sign-in and when an invitation code works; that a new deal leaves a
+partner unbarred; the `next` draft that's listed; that replies to writes don't reveal a barred deal,
+with the exception in NOTES.md; that a bar gets through when memory is full; that a playbook with
+room takes a clause, and that a full one can be revised and its trades fit in memory; and that
+drafts survive races, crashes and a failing disk. Each deal's history and all three reports are
+compared whole against a plain model, with filters, bars, late clauses, withdrawals, resumed deals
+and a reordered playbook.
 
 An admin issues invitation codes, so could sign in as a lawyer or partner, or invent one. Bars don't
 hold against an admin who does that, or anyone who can read the data folder.
