@@ -61,7 +61,10 @@ fn list(caller: SignedIn<Text>, request: Request, deal: Str) -> DraftList {
 }
 
 pub fn draft_list(state: State, viewer: SignedIn<Text>, deal: Str) -> DraftList {
-  found = state.deal(viewer, deal)
+  drafts_of(state.deal(viewer, deal))
+}
+
+fn drafts_of(found: Deal) -> DraftList {
   var views = List<DraftView>()
   for at, round in rounds(found.drafts) {
     Draft { side, positions, posted_by, posted_at } = found.drafts[at]
