@@ -23,6 +23,10 @@ None.
 12. A deal is only opened if some partner or admin is neither barred from it nor dismissed.
 13. The playbook never grows past 500 clauses, and at that size `GET /trades` doesn't run out of
     memory, even if every pair was swapped.
+14. In a briefing, each precedent counts exactly once among a clause's options: their `deals` and
+    `no_turn` add up to the clause's `totals.deals`.
+15. An option never counts an unfinished or abandoned deal as agreement.
+16. A briefing never depends on a deal that I'm barred from, or uses my own deal as evidence.
 
 ## Other rules
 The owner has decided these, and the exception to rule 7:
@@ -35,9 +39,13 @@ The owner has decided these, and the exception to rule 7:
   the reverse.
 - If a side accepts by signing, one more draft has to be posted from that side, with the signed
   positions, to meet rule 8.
+- A precedent's option is our position at the end of the first turn of ours that began with the
+  clause standing as it does today. Its rounds are counted from that turn's round.
+- An offer counts turns, and not deals, whichever positions the sides held. A turn concedes just as
+  it does in a swap.
 - The asker says what makes deals similar: the same kind, the same counterparty, a range of values,
   or any mix of those.
-- Typical outcomes are only for partners. Every lawyer gets precedents and trades.
+- Typical outcomes are only for partners. Every lawyer gets precedents, trades and briefings.
 - Today's ranking applies to an old deal. Reordering a clause's positions changes which past moves
   count as concessions, but never what was agreed.
 - A withdrawn draft isn't lost, in the sense of rule 6. Any lawyer may take back an open deal's last
@@ -79,3 +87,8 @@ The rest:
   followed from the first time that they did.
 - A swap takes concessions on two different clauses, which still stood at the end of each side's turn.
   A pair counts once for each deal, whether or not it was later reopened.
+- A deal's last turn ends at its last draft so far. So it can be an option before it's answered, and
+  their first draft in reply is enough to make ours a chance.
+- While only we have stated a clause, it has no options, and every precedent is in `no_turn`: no turn
+  of ours can begin that way.
+- A briefing is refused for a bad filter, then with 404, and then as `closed`.
