@@ -18,7 +18,7 @@ pub fn add_routes(edit router: http.Router<Text>) {
   router.write("POST /deals/:deal/resume", resume)
 }
 
-fn to_error(refusal: Refusal) -> error.Error {
+pub fn to_error(refusal: Refusal) -> error.Error {
   match refusal {
     :closed => error.conflict("The deal is closed.", code: "closed")
     :not_next_draft(next) =>

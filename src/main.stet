@@ -11,6 +11,7 @@ import server/members
 import server/saved_state
 import ./accounts
 import ./bar_routes
+import ./briefing_routes
 import ./clause_routes
 import ./deal_routes
 import ./deals
@@ -40,6 +41,7 @@ fn add_routes(edit router: http.Router<Text>) {
 
   // These read every deal, so they may run past the usual CPU limit, behind other requests.
   router.with(http.Options { slow: :finish }, group => {
+    briefing_routes.add_routes(edit group)
     outcome_routes.add_routes(edit group)
     precedent_routes.add_routes(edit group)
     trade_routes.add_routes(edit group)

@@ -67,6 +67,7 @@ test "those who are barred from a deal can't tell that it exists" {
       "/deals?limit=2",
       "/clauses/cap/outcomes",
       "/deals/{own}/clauses/cap/precedents",
+      "/deals/{own}/briefing",
     ])
   })
 }

@@ -1,0 +1,78 @@
+// Briefs a lawyer on a whole deal before our next turn.
+import json { Json }
+import server/http { Request, SignedIn }
+import server/verbs { Verbs }
+import ./deal_routes { Summary, summary }
+import ./deals { Deal }
+import ./draft_routes { to_error }
+import ./drafts { Standing, standing }
+import ./options { Course, Option, course_in, options_among }
+import ./playbook { Clause }
+import ./similar { Similar }
+import ./state { database, State }
+import ./totals { Tally, tally }
+
+pub fn add_routes(edit router: http.Router<Text>) { router.read("GET /deals/:deal/briefing", show) }
+
+pub data ClauseBriefing {
+  clause: Text,
+  ours: Text?,
+  theirs: Text?,
+  totals: Tally,
+  options: List<Option>,
+  no_turn: Int,
+}
+
+ClauseBriefing is Json { writes_null = true }
+
+pub data Briefing is Json { deal: Summary, similar: Similar, clauses: List<ClauseBriefing> }
+
+fn show(caller: SignedIn<Text>, request: Request, deal: Str, similar: Similar) -> Briefing {
+  database.read(request, state => briefing(state, caller, deal, similar))
+}
+
+pub fn briefing(state: State, viewer: SignedIn<Text>, deal: Str, similar: Similar) -> Briefing {
+  own = state.deal(viewer, deal)
+  if own.status is not :open { fail to_error(:closed) }
+
+  // Each deal is fetched once for all of the clauses, which is twice as fast as once for each.
+  var points = open_points(own)
+  for id in state.visible_ids(viewer) {
+    other = state.deal(viewer, id)
+    if id == deal or not similar.includes(other.details) { continue }
+    for edit point in points {
+      if course_in(other, point.clause, point.today) is some(course) { point.courses.push(course) }
+    }
+  }
+
+  Briefing {
+    deal: summary(deal, own),
+    similar,
+    clauses: points.map(point => {
+      ranked = state.clauses.get(point.clause)
+        else panic("the playbook keeps every clause that a draft names")
+      clause_briefing(point, ranked)
+    }),
+  }
+}
+
+// A clause that's been raised and isn't settled, with its precedents.
+data Point { clause: Text, today: Standing, courses: List<Course> = [] }
+
+fn open_points(deal: Deal) -> List<Point> {
+  deal.clause_ids()
+    .map(clause => Point { clause, today: standing(deal.drafts, clause) })
+    .filter(point => not point.today.is_settled())
+}
+
+fn clause_briefing(point: Point, ranked: Clause) -> ClauseBriefing {
+  Point { clause, today, courses } = point
+  ClauseBriefing {
+    clause,
+    ours: today.ours,
+    theirs: today.theirs,
+    totals: tally(courses.map(course => course.case), ranked),
+    options: options_among(courses, ranked, today),
+    no_turn: courses.count(course => course.choice is none),
+  }
+}
