@@ -27,6 +27,10 @@ pub fn Standing.after(self, side: Side, position: Str) -> Standing {
 
 pub fn Standing.is_settled(self) -> Bool { @ours is not none and @ours == @theirs }
 
+pub fn Standing.is_in_dispute(self) -> Bool {
+  @ours is not none and @theirs is not none and @ours != @theirs
+}
+
 // The position in the last of a side's drafts that mentions the clause.
 pub spec fn latest(drafts: [Draft], side: Side, clause: Str) -> Text? {
   claim if result is some(position) {
@@ -81,6 +85,16 @@ spec fn turns_in(drafts: [Draft]) -> Int {
   last = drafts.last() else return 0
   earlier = drafts[..drafts.size - 1]
   turns_in(earlier) + if earlier.last()?.side == last.side { 0 } else { 1 }
+}
+
+// The index of each turn's last draft.
+pub fn turn_ends(drafts: [Draft]) -> List<Size> {
+  var ends = List<Size>()
+  for at, draft in drafts {
+    if drafts.get(at + 1)?.side != draft.side { ends.push(at) }
+  }
+
+  ends
 }
 
 // The round of the draft that has this number. Drafts are numbered from 1.

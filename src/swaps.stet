@@ -1,5 +1,5 @@
 // Finds the concessions that the two sides swapped.
-import ./drafts { Draft, Standing }
+import ./drafts { Draft, Standing, turn_ends }
 import ./moves { kind_of }
 import ./playbook { Playbook }
 
@@ -14,10 +14,7 @@ pub data Swap {
 // Earliest first. Every draft has to state each clause of the one before it, as a Deal's do.
 pub fn swaps_in(drafts: [Draft], playbook: Playbook) -> List<Swap> {
   // A turn counts as its last draft, so what a side takes back before it's answered isn't traded.
-  var turns = List<Size>()
-  for at, draft in drafts {
-    if drafts.get(at + 1)?.side != draft.side { turns.push(at) }
-  }
+  turns = turn_ends(drafts)
 
   // In the first round neither side has an earlier turn to concede from.
   var swaps = List<Swap>(), offered = List<Text>()  // what the previous turn conceded
