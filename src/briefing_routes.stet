@@ -2,12 +2,14 @@
 import json { Json }
 import server/http { Request, SignedIn }
 import server/verbs { Verbs }
+import ./chances { Dispute }
 import ./deal_routes { Summary, summary }
 import ./deals { Deal }
 import ./draft_routes { to_error }
 import ./drafts { Standing, standing }
+import ./offers { Chances, Offer }
 import ./options { Course, Option, course_in, options_among }
-import ./playbook { Clause }
+import ./playbook { Clause, Playbook }
 import ./similar { Similar }
 import ./state { database, State }
 import ./totals { Tally, tally }
@@ -25,7 +27,12 @@ pub data ClauseBriefing {
 
 ClauseBriefing is Json { writes_null = true }
 
-pub data Briefing is Json { deal: Summary, similar: Similar, clauses: List<ClauseBriefing> }
+pub data Briefing is Json {
+  deal: Summary,
+  similar: Similar,
+  clauses: List<ClauseBriefing>,
+  offers: List<Offer>,
+}
 
 fn show(caller: SignedIn<Text>, request: Request, deal: Str, similar: Similar) -> Briefing {
   database.read(request, state => briefing(state, caller, deal, similar))
@@ -37,9 +44,11 @@ pub fn briefing(state: State, viewer: SignedIn<Text>, deal: Str, similar: Simila
 
   // Each deal is fetched once for all of the clauses, which is twice as fast as once for each.
   var points = open_points(own)
+  var chances = Chances(disputes_among(points, state.playbook()))
   for id in state.visible_ids(viewer) {
     other = state.deal(viewer, id)
     if id == deal or not similar.includes(other.details) { continue }
+    chances.add(other.drafts)
     for edit point in points {
       if course_in(other, point.clause, point.today) is some(course) { point.courses.push(course) }
     }
@@ -53,6 +62,7 @@ pub fn briefing(state: State, viewer: SignedIn<Text>, deal: Str, similar: Simila
         else panic("the playbook keeps every clause that a draft names")
       clause_briefing(point, ranked)
     }),
+    offers: chances.best_offers(),
   }
 }
 
@@ -63,6 +73,14 @@ fn open_points(deal: Deal) -> List<Point> {
   deal.clause_ids()
     .map(clause => Point { clause, today: standing(deal.drafts, clause) })
     .filter(point => not point.today.is_settled())
+}
+
+fn disputes_among(points: [Point], playbook: Playbook) -> List<Dispute> {
+  points.filter(point => point.today.is_in_dispute()).map(point => {
+    ranks =
+      playbook.get(point.clause) else panic("the playbook keeps every clause that a draft names")
+    Dispute { clause: point.clause, ranks }
+  })
 }
 
 fn clause_briefing(point: Point, ranked: Clause) -> ClauseBriefing {

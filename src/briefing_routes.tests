@@ -76,12 +76,21 @@ test "a briefing splits each clause's precedents by whether we held or gave way"
   })
 }
 
+test "a briefing offers the trade that did better than holding" {
+  with_five_deals(five => {
+    expect five.briefing().json_at("offers")
+      == `[{"give":"cap","get":"law","gave":{"turns":1,"won":1},"held":{"turns":2,"won":0},`
+        + `"extra":1}]`
+  })
+}
+
 test "a concession that's taken back within the turn is a hold" {
   with_five_deals(five => {
     _ = play(five.root, "ours aa, theirs dd, ours ba, ours aa, theirs dc")
     seen = five.briefing()
     expect outline(seen)[0] == "cap a/d: 5 deals, 1 with no turn; a hold 3; b concession 1"
     expect seen.int_at("clauses.0.options.0.totals.unfinished") == 1
+    expect seen.json_at("offers") == "[]"
   })
 }
 
@@ -92,9 +101,13 @@ test "a briefing draws on just the other similar deals" {
     seen = five.briefing("kind=msa")
     expect seen.json_at("similar") == `{"kind":"msa"}`
     expect outline(seen)[0] == "cap a/d: 1 deals, 0 with no turn; b concession 1"
+    expect seen.json_at("offers")
+      == `[{"give":"cap","get":"law","gave":{"turns":2,"won":2},"held":{"turns":1,"won":0},`
+        + `"extra":2}]`
 
     own = five.lee.get("/deals/{long}/briefing?kind=msa")
     expect outline(own) == ["cap c/d: 0 deals, 0 with no turn", "law a/b: 0 deals, 0 with no turn"]
+    expect own.json_at("offers") == "[]"
   })
 }
 
@@ -106,6 +119,8 @@ test "a barred deal is in no briefing of that lawyer's, and a closed deal has no
 
     seen = kim.client.get("/deals/{five.mine}/briefing")
     expect outline(seen)[0] == "cap a/d: 3 deals, 1 with no turn; a hold 2"
+    expect seen.json_at("offers") == "[]"
+
     hidden = kim.client.get("/deals/{five.p}/briefing")
     expect hidden.status() == 404 and hidden.body == kim.client.get("/deals/other/briefing").body
 
@@ -122,7 +137,7 @@ test "a deal has a briefing before we've stated a position" {
   with_five_deals(five => {
     id = open_deal(five.lee, "Hosting")
     empty = five.lee.get("/deals/{id}/briefing")
-    expect empty.json_at("clauses") == "[]"
+    expect empty.json_at("clauses") == "[]" and empty.json_at("offers") == "[]"
 
     expect post_draft(five.lee, id, 1, "theirs cap=d law=d").status() == 201
     seen = five.lee.get("/deals/{id}/briefing")
@@ -131,6 +146,7 @@ test "a deal has a briefing before we've stated a position" {
       "law -/d: 1 deals, 0 with no turn; a offer 1",
     ]
 
+    expect seen.json_at("offers") == "[]"
     for at in 0..2 {
       expect seen.json_at("clauses.{at}.ours") == "null"
       expect seen.int_at("clauses.{at}.options.0.totals.unfinished") == 1
@@ -144,6 +160,7 @@ test "a settled clause leaves the briefing, until that draft is withdrawn" {
     expect post_draft(five.lee, five.mine, 3, "ours cap=a law=d").status() == 201
     seen = five.briefing()
     expect seen.json_at("clauses") == "[{before.json_at("clauses.0")}]"
+    expect seen.json_at("offers") == "[]"
 
     expect five.lee.delete("/deals/{five.mine}/drafts/3").status() == 200
     expect five.briefing().body == before.body
@@ -163,6 +180,7 @@ test "an option comes from the first turn of ours that began at today's position
     expect_one_agreed(seen, "clauses.0.totals", "d", 2)
     expect_one_agreed(seen, "clauses.0.options.0.totals", "d", 1)
     expect_one_agreed(seen, "clauses.1.options.0.totals", "d", 2)
+    expect seen.json_at("offers") == "[]"
   })
 }
 
@@ -173,5 +191,6 @@ test "a briefing goes by today's ranking" {
     expect outline(seen)[0] == "cap a/d: 4 deals, 1 with no turn; b hardening 1; a hold 2"
     expect_one_agreed(seen, "clauses.0.options.0.totals", "b", 1)
     expect_one_agreed(seen, "clauses.0.options.1.totals", "c", 2)
+    expect seen.json_at("offers") == "[]"
   })
 }
