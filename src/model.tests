@@ -330,3 +330,128 @@ pub fn trades(
   rows.truncate(limit)
   json.object().put("similar", filter).put("deals", swapped.size).put("trades", rows).finish()
 }
+
+// ## A briefing
+
+// A turn of ours, as how many papers had been sent when it began, ended and had been answered.
+data Turn { began: Int, ended: Int, answered: Int? }
+
+fn our_turns(papers: [Paper]) -> List<Turn> {
+  if papers.is_empty() { return [] }
+  last = turn_of(papers, papers.size - 1)
+  List
+    .filled_by(last + 1, turn => Turn {
+      began: sent_by(papers, turn - 1),
+      ended: sent_by(papers, turn),
+      answered: if turn < last { sent_by(papers, turn + 1) } else { none },
+    })
+    .filter(turn => papers[turn.began].side == "ours")
+}
+
+fn first_turn_from(papers: [Paper], clause: Str, today: (Text?, Text?)) -> Turn? {
+  our_turns(papers).first_where(turn => stands(papers[..turn.began], clause) == today)
+}
+
+// What it would be for us to go from today's position to this one.
+fn move_to(position: Str, today: (Text?, Text?), ranking: [Text]) -> Str {
+  ours = today.0 else return if today.1 == position { "acceptance" } else { "offer" }
+  if ours == position { return "hold" }
+  if (ranking.find(position) else panic("rank")) > (ranking.find(ours) else panic("rank")) {
+    return "concession"
+  }
+
+  if today.1 == position { "acceptance" } else { "hardening" }
+}
+
+fn clause_briefing(others: [Matter], own: Matter, clause: Str, ranking: [Text]) -> json.RawJson {
+  today = stands(own.papers, clause)
+  matters = others.filter(one => arrival(one.papers, clause, today) is not none)
+  tally = totals(matters, clause, ranking, papers => {
+    rounds_from(arrival(papers, clause, today) else panic("it's a precedent"), papers, clause)
+  })
+
+  options = ranking.filter_map(position => {
+    taken = matters.filter(one => {
+      first_turn_from(one.papers, clause, today) is some(turn)
+        and last_word(one.papers[..turn.ended], "ours", clause) == position
+    })
+
+    if taken.is_empty() { return none }
+    since_turn = totals(taken, clause, ranking, papers => {
+      turn = first_turn_from(papers, clause, today) else panic("it took an option")
+      rounds_from(turn.began, papers, clause)
+    })
+
+    json.object()
+      .put("position", position)
+      .text("move", move_to(position, today, ranking))
+      .put("totals", since_turn)
+      .finish_raw()
+  })
+
+  json.object()
+    .text("clause", clause)
+    .put("ours", today.0)
+    .put("theirs", today.1)
+    .put("totals", tally)
+    .put("options", options)
+    .put("no_turn", matters.count(one => first_turn_from(one.papers, clause, today) is none))
+    .finish_raw()
+}
+
+fn is_in_dispute(papers: [Paper], clause: Str) -> Bool {
+  stands(papers, clause) is (some(ours), some(theirs)) and ours != theirs
+}
+
+data Chance { gave: Bool, won: Bool }
+
+fn chances(papers: [Paper], give: Str, get: Str, rankings: Rankings) -> List<Chance> {
+  our_turns(papers).filter_map(turn => {
+    (began, ended) = (papers[..turn.began], papers[..turn.ended])
+    answered = papers[..try turn.answered]
+    if not is_in_dispute(began, give) or not is_in_dispute(ended, get) { return none }
+    Chance {
+      gave: concedes(began, ended, "ours", give, rankings),
+      won: concedes(ended, answered, "theirs", get, rankings),
+    }
+  })
+}
+
+data Score is Json { turns: Int, won: Int }
+data Offer is Json { give: Text, get: Text, gave: Score, held: Score, extra: Int }
+
+fn score(found: [Chance]) -> Score {
+  Score { turns: found.size, won: found.count(one => one.won) }
+}
+
+fn offers(others: [Matter], own: Matter, rankings: Rankings) -> List<Offer> {
+  disputed = clause_ids.filter(clause => is_in_dispute(own.papers, clause))
+  var rows = List<Offer>()
+  for give in disputed {
+    for get in disputed.filter(clause => clause != give) {
+      found = others.flat_map(one => chances(one.papers, give, get, rankings))
+      gave = score(found.filter(one => one.gave))
+      held = score(found.filter(one => not one.gave))
+      if held.turns < 1 { continue }
+
+      var anyway = 0
+      while anyway * held.turns < gave.turns * held.won { anyway += 1 }
+      rows.push(Offer { give, get, gave, held, extra: gave.won - anyway })
+    }
+  }
+
+  copy rows.filter(row => row.extra >= 1).sorted_by(row => -row.extra).first_items(20)
+}
+
+pub fn briefing(seen: [Matter], rankings: Rankings, filter: Filter, own: Matter) -> Text {
+  others = seen.filter(one => one.id != own.id and filter.passes(one))
+  clauses = own.raised()
+    .filter(clause => not is_settled(own.papers, clause))
+    .map(clause => clause_briefing(others, own, clause, rankings[clause]))
+  json.object()
+    .put("deal", own.summary())
+    .put("similar", filter)
+    .put("clauses", clauses)
+    .put("offers", offers(others, own, rankings))
+    .finish()
+}

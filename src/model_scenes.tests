@@ -189,6 +189,11 @@ fn expect_reports(client: TestClient, seen: [Matter], rankings: Rankings, filter
         == model.precedents(seen, rankings, filter, own, clause)
     }
   }
+
+  for own in seen.filter(one => one.status == "open").last_items(10) {
+    expect client.get("/deals/{own.id}/briefing?{query}").body
+      == model.briefing(seen, rankings, filter, own)
+  }
 }
 
 fn Firm.expect_same(self) {
