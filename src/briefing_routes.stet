@@ -3,12 +3,13 @@ import json { Json }
 import server/http { Request, SignedIn }
 import server/verbs { Verbs }
 import ./chances { Dispute }
+import ./courses { Courses }
 import ./deal_routes { Summary, summary }
 import ./deals { Deal }
 import ./draft_routes { to_error }
 import ./drafts { Standing, standing }
 import ./offers { Chances, Offer }
-import ./options { Course, Option, course_in, options_among }
+import ./options { Option, course_in, options_among }
 import ./playbook { Clause, Playbook }
 import ./similar { Similar }
 import ./state { database, State }
@@ -42,9 +43,9 @@ pub fn briefing(state: State, viewer: SignedIn<Text>, deal: Str, similar: Simila
   own = state.deal(viewer, deal)
   if own.status is not :open { fail to_error(:closed) }
 
-  // Each deal is fetched once for all of the clauses, which is twice as fast as once for each.
-  var points = open_points(own)
-  var chances = Chances(disputes_among(points, state.playbook()))
+  // Each deal is fetched once for all of the clauses, since fetching it for each is much slower.
+  var points = open_points(own, state.playbook())
+  var chances = Chances(disputes_among(points))
   for id in state.visible_ids(viewer) {
     other = state.deal(viewer, id)
     if id == deal or not similar.includes(other.details) { continue }
@@ -67,24 +68,23 @@ pub fn briefing(state: State, viewer: SignedIn<Text>, deal: Str, similar: Simila
 }
 
 // A clause that's been raised and isn't settled, with its precedents.
-data Point { clause: Text, today: Standing, courses: List<Course> = [] }
+data Point { clause: Text, today: Standing, courses: Courses }
 
-fn open_points(deal: Deal) -> List<Point> {
-  deal.clause_ids()
-    .map(clause => Point { clause, today: standing(deal.drafts, clause) })
-    .filter(point => not point.today.is_settled())
-}
-
-fn disputes_among(points: [Point], playbook: Playbook) -> List<Dispute> {
-  points.filter(point => point.today.is_in_dispute()).map(point => {
-    ranks =
-      playbook.get(point.clause) else panic("the playbook keeps every clause that a draft names")
-    Dispute { clause: point.clause, ranks }
+fn open_points(deal: Deal, playbook: Playbook) -> List<Point> {
+  deal.clause_ids().filter(clause => not standing(deal.drafts, clause).is_settled()).map(clause => {
+    ranks = playbook.get(clause) else panic("the playbook keeps every clause that a draft names")
+    Point { clause, today: standing(deal.drafts, clause), courses: Courses(ranks) }
   })
 }
 
+fn disputes_among(points: [Point]) -> List<Dispute> {
+  points
+    .filter(point => point.today.is_in_dispute())
+    .map(point => Dispute { clause: point.clause, ranks: point.courses.ranks })
+}
+
 fn clause_briefing(point: Point, ranked: Clause) -> ClauseBriefing {
-  Point { clause, today, courses } = point
+  (clause, today, courses) = (point.clause, point.today, point.courses.list())
   ClauseBriefing {
     clause,
     ours: today.ours,

@@ -60,5 +60,10 @@ fn main() {
   check_number(api, "/deals/{deal}/clauses/{clause}/precedents", ["totals", "deals"], 0)
   check_number(api, "/clauses/{clause}/outcomes", ["totals", "agreed"], 1)
   check_number(api, "/trades", ["trades", "1", "signed"], 1)
+
+  // A briefing reads each of its clauses, so this one has as many as a draft can.
+  wide = built.open_deal(api)
+  for at, side in ["ours", "theirs"] { post_draft(api, wide, at + 1, side, 200, at * 9) }
+  check_number(api, "/deals/{wide}/briefing", ["clauses", "1", "totals", "agreed"], 1)
   built.stop(server)
 }

@@ -37,5 +37,10 @@ fn main() {
   check_number(api, "/deals/{deal}/clauses/{clause}/precedents", ["totals", "agreed"], 1)
   check_number(api, "/clauses/{clause}/outcomes", ["rounds_to_sign", "most"], 100)
   check_number(api, "/trades?limit=1000", ["trades", "999", "signed"], 2)
+
+  // Without its last draft, the deal has every clause in dispute.
+  _ = api.post("/deals/{deal}/resume", :empty)
+  _ = api.request("/deals/{deal}/drafts/200", web.Request { method: "DELETE" })
+  check_number(api, "/deals/{deal}/briefing", ["clauses", "199", "totals", "agreed"], 1)
   built.stop(server)
 }

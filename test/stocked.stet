@@ -1,0 +1,62 @@
+// Writes deals straight to the store, before the server starts, since posting that many drafts
+// would take minutes.
+import server/rules
+import server/saved_state
+import server/store
+import /src/deals { Deal, Details }
+import /src/drafts { Draft, Positions, Side }
+import /src/playbook { Clause, Playbook, Position, Slug }
+
+pub type State {
+  clauses: store.Table<Text, Clause> = store.Table(),
+  deals: store.Table<Text, Deal> = store.Table(),
+}
+
+pub State is store.Tables
+
+pub State is saved_state.Stored {
+  fn rules(_before: State, _after: State, edit _tx: saved_state.Tx) {}
+}
+
+const database = saved_state.Database<State>.new()
+
+// A clause's id, or a position's.
+fn id(number: Int) -> Slug { Slug.of(number.zero_pad(3)) else panic("digits make a slug") }
+
+// The sides take turns, from ours, and each draft puts every clause at the next of `ranks`.
+pub data Batch { name: Text, deals: Size, ranks: List<Int>, is_signed: Bool = false }
+
+fn Batch.deal(self, playbook: Playbook) -> Deal {
+  var deal = Deal(Details { name: "Made up", kind: "saas", counterparty: "Acme" })
+  for at, rank in @ranks {
+    side: Side = if at % 2 == 0 { :ours } else { :theirs }
+    stated = Map.of_pairs(List.filled_by(playbook.size, clause => (id(clause), id(rank))))
+    positions = Positions.of(stated) else panic("that's too many clauses")
+    draft = Draft { side, positions, posted_by: "root", posted_at: Moment.epoch() }
+    deal.add_draft(at + 1, 1, draft, playbook)
+  }
+
+  if @is_signed { deal.sign() }
+  deal
+}
+
+// Each clause has 50 positions. A deal's id is its batch's name and a number, as in "mine-0".
+pub fn save(clauses: Size, batches: [Batch]) {
+  positions = List.filled_by(50, rank => Position { id: id(rank), grade: :acceptable })
+  clause = Clause { title: "Any", positions }
+  playbook = Map.of_pairs(List.filled_by(clauses, at => ("{id(at)}", clause.ranks())))
+  with saved_state.Store = database.open() {
+    database.change(rules.no_caller(), (state, _) => {
+      for clause_id, _ in playbook { state.clauses.put(clause_id, clause) }
+    })
+
+    for batch in batches {
+      deal = batch.deal(playbook)
+      for at in 0..batch.deals {
+        database.change(rules.no_caller(), (state, _) => state.deals.put("{batch.name}-{at}", deal))
+      }
+    }
+
+    database.close()
+  }
+}
