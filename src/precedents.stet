@@ -1,6 +1,6 @@
 // How a deal went on from a point at which another one stands today.
 import ./deals { Deal }
-import ./drafts { Draft, Standing, rounds }
+import ./drafts { Draft, Standing, round_of, rounds }
 import ./moves { Move, changes, moves_on, stood_after }
 import ./totals { Case, case_for, case_of, rounds_from }
 
@@ -23,6 +23,20 @@ pub spec fn case_since(deal: Deal, clause: Str, today: Standing) -> Case {
 pub fn precedent_in(deal: Deal, clause: Str, today: Standing) -> Precedent? {
   claim (result is not none) == (arrival_in(deal, clause, today) is not none)
   claim if result is some(found) { found.case == case_since(deal, clause, today) }
+
+  // The clause never stood there before its arrival.
+  claim if arrival_in(deal, clause, today) is some(first) {
+    every sent in 0..first { stood_after(deal.drafts, sent, clause) != today }
+  }
+
+  // The last of the later moves is the clause's last, unless that was the arrival.
+  claim if result is some(found) {
+    final = changes(deal.drafts, deal.drafts.size, clause).last()
+    match found.later_moves.last() {
+      some(last) => final == last.draft and last.round == round_of(deal.drafts, last.draft)
+      none => final == arrival_in(deal, clause, today)
+    }
+  }
 
   // No deal is passed over in which both sides stood there at the same time, and no other is taken.
   claim if today != Standing {} {
@@ -58,7 +72,7 @@ proof fn every_standing_follows_a_change(drafts: [Draft], sent: Int, clause: Str
   claim every earlier in 0..=sent {
     stood = stood_after(drafts, earlier, clause)
     stood == Standing {} or any number in changes(drafts, sent, clause) {
-      stood_after(drafts, number, clause) == stood
+      number <= earlier and stood_after(drafts, number, clause) == stood
     }
   }
 
