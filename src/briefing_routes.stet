@@ -2,15 +2,15 @@
 import json { Json }
 import server/http { Request, SignedIn }
 import server/verbs { Verbs }
-import ./chances { Dispute }
-import ./courses { Courses }
 import ./deal_routes { Summary, summary }
 import ./deals { Deal }
 import ./draft_routes { to_error }
-import ./drafts { Standing, standing }
-import ./offers { Chances, Offer }
-import ./options { Option, course_in, options_among }
-import ./playbook { Clause, Playbook }
+import ./drafts { Standing, latest_match, standing }
+import ./evidence { Evidence, Point, courses_in, signed_after }
+import ./moves { stood_after }
+import ./offers { Offer }
+import ./options { Course, Option, are_options_of, options_among }
+import ./playbook { Clause }
 import ./similar { Similar }
 import ./state { database, State }
 import ./totals { Tally, tally }
@@ -39,51 +39,124 @@ fn show(caller: SignedIn<Text>, request: Request, deal: Str, similar: Similar) -
   database.read(request, state => briefing(state, caller, deal, similar))
 }
 
-pub fn briefing(state: State, viewer: SignedIn<Text>, deal: Str, similar: Similar) -> Briefing {
-  own = state.deal(viewer, deal)
-  if own.status is not :open { fail to_error(:closed) }
+// The deals that a briefing draws on.
+spec fn others_among(seen: [(Text, Deal)], own_id: Str, similar: Similar) -> [Deal] {
+  seen
+    .filter(((id, deal)) => id != own_id and similar.includes(deal.details))
+    .map(((_, deal)) => deal)
+}
 
-  // Each deal is fetched once for all of the clauses, since fetching it for each is much slower.
-  var points = open_points(own, state.playbook())
-  var chances = Chances(disputes_among(points))
-  for id in state.visible_ids(viewer) {
-    other = state.deal(viewer, id)
-    if id == deal or not similar.includes(other.details) { continue }
-    chances.add(other.drafts)
-    for edit point in points {
-      if course_in(other, point.clause, point.today) is some(course) { point.courses.push(course) }
+pub fn briefing(state: State, viewer: SignedIn<Text>, deal: Str, similar: Similar) -> Briefing {
+  spec others = others_among(state.seen_by(viewer.id), deal, similar)
+  claim succeeds == (state.deal_for(viewer.id, deal) is some(own) and own.status is :open)
+  claim if succeeds and state.deal_for(viewer.id, deal) is some(own) {
+    result.clauses.size == unsettled_in(own).size and every at, shown in result.clauses {
+      (clause, today) = unsettled_in(own)[at]
+      state.clauses.row(clause) is some(ranked)
+        and shown.is_of(clause, today, courses_in(others, clause, today), ranked)
     }
   }
 
-  Briefing {
-    deal: summary(deal, own),
-    similar,
-    clauses: points.map(point => {
-      ranked = state.clauses.get(point.clause)
-        else panic("the playbook keeps every clause that a draft names")
-      clause_briefing(point, ranked)
-    }),
-    offers: chances.best_offers(),
+  // The offers take nothing from my own deal, apart from where its clauses stand.
+  claim if succeeds and state.deal_for(viewer.id, deal) is some(own) {
+    blank = Evidence(unsettled_in(own), state.playbook())
+    result.offers == blank.with_all(others).chances.best_offers()
   }
-}
 
-// A clause that's been raised and isn't settled, with its precedents.
-data Point { clause: Text, today: Standing, courses: Courses }
+  // No precedent is missing from the options, or is in two of them.
+  claim if succeeds {
+    every shown in result.clauses {
+      shown.options.sum(option => option.totals.deals) + shown.no_turn == shown.totals.deals
+    }
+  }
 
-fn open_points(deal: Deal, playbook: Playbook) -> List<Point> {
-  deal.clause_ids().filter(clause => not standing(deal.drafts, clause).is_settled()).map(clause => {
-    ranks = playbook.get(clause) else panic("the playbook keeps every clause that a draft names")
-    Point { clause, today: standing(deal.drafts, clause), courses: Courses(ranks) }
+  // An option counts as agreed only the deals that were signed with both sides' positions the same.
+  claim if succeeds {
+    every shown in result.clauses {
+      today = Standing { ours: shown.ours, theirs: shown.theirs }
+      every option in shown.options {
+        option.totals.agreed == signed_after(others, shown.clause, today, option.position)
+      }
+    }
+  }
+
+  own = state.deal(viewer, deal)
+  if own.status is not :open { fail to_error(:closed) }
+
+  unsettled = unsettled_in(own)
+  start = Evidence(unsettled, state.playbook())
+  evidence = gather(state, viewer, deal, similar, start)
+  prove every at, point in evidence.points {
+    (point.clause, point.today) == unsettled[at]
+      and point.courses.items() == courses_in(others, point.clause, point.today)
+  }
+
+  clauses = evidence.points.map(point => {
+    ranked = state.clauses.get(point.clause)
+      else panic("the playbook keeps every clause that a draft names")
+    clause_briefing(point, ranked)
   })
+
+  Briefing { deal: summary(deal, own), similar, clauses, offers: evidence.chances.best_offers() }
 }
 
-fn disputes_among(points: [Point]) -> List<Dispute> {
-  points
-    .filter(point => point.today.is_in_dispute())
-    .map(point => Dispute { clause: point.clause, ranks: point.courses.ranks })
+// Each clause that's been raised and isn't settled, with where it stands.
+fn unsettled_in(deal: Deal) -> List<(Text, Standing)> {
+  claim result == deal.clause_ids()
+    .filter(clause => not latest_match(deal.drafts, clause))
+    .map(clause => (clause, stood_after(deal.drafts, deal.drafts.size, clause)))
+
+  deal.clause_ids()
+    .filter(clause => not standing(deal.drafts, clause).is_settled())
+    .map(clause => (clause, standing(deal.drafts, clause)))
+}
+
+// Each deal is fetched once for all of the clauses, since fetching it for each is much slower.
+fn gather(
+  state: State,
+  viewer: SignedIn<Text>,
+  own_id: Str,
+  similar: Similar,
+  start: Evidence,
+) -> Evidence {
+  spec seen = state.seen_by(viewer.id)
+  claim succeeds and identical(result, start.with_all(others_among(seen, own_id, similar)))
+  claim succeeds and result.adds_to(start, others_among(seen, own_id, similar))
+
+  var evidence = start
+  for done, id in state.visible_ids(viewer) {
+    invariant identical(evidence, start.with_all(others_among(seen[..done], own_id, similar)))
+    invariant evidence.adds_to(start, others_among(seen[..done], own_id, similar))
+
+    prove seen[done].0 == id
+    other = state.deal(viewer, id)
+    prove identical(other, seen[done].1)
+    if id != own_id and similar.includes(other.details) { evidence = evidence.with_deal(other) }
+  }
+
+  evidence
+}
+
+spec fn ClauseBriefing.is_of(
+  self,
+  clause: Str,
+  today: Standing,
+  courses: [Course],
+  ranked: Clause,
+) -> Bool {
+  @clause == clause
+    and @ours == today.ours
+    and @theirs == today.theirs
+    and @totals.is_of(courses.map(course => course.case), ranked)
+    and are_options_of(@options, courses, ranked)
+    and @no_turn == courses.count(course => course.choice is none)
 }
 
 fn clause_briefing(point: Point, ranked: Clause) -> ClauseBriefing {
+  require point.courses.ranks == ranked.ranks()
+  claim result.is_of(point.clause, point.today, point.courses.items(), ranked)
+  claim result.options.sum(option => option.totals.deals) + result.no_turn == result.totals.deals
+
   (clause, today, courses) = (point.clause, point.today, point.courses.list())
   ClauseBriefing {
     clause,

@@ -22,19 +22,42 @@ data Packed {
   choice: PackedChoice?,
 }
 
+spec fn Packed.is_within(self, ranks: Ranks) -> Bool {
+  (@outcome is not :agreed(agreed) or agreed < ranks.size)
+    and (@our_opening is not some(ours) or ours < ranks.size)
+    and (@their_opening is not some(theirs) or theirs < ranks.size)
+    and (@choice is not some(choice) or choice.rank < ranks.size)
+}
+
 pub type Courses { pub readonly ranks: Ranks, packed: List<Packed> = [] }
+  claim every one in @packed { one.is_within(@ranks) }
 
 pub fn Courses.new(ranks: Ranks) -> Courses { Courses { ranks } }
 
-pub fn Courses.push(edit self, course: Course) { @packed.push(pack(course, @ranks)) }
+pub spec fn Courses.items(self) -> [Course] { @packed.map(one => unpack(one, @ranks)) }
 
-pub fn Courses.list(self) -> List<Course> { @packed.map(one => unpack(one, @ranks)) }
+pub fn Courses.push(edit self, course: Course) {
+  claim @items() == (old self).items() + [course] and @ranks == old @ranks
+
+  @packed.push(pack(course, @ranks))
+}
+
+pub fn Courses.list(self) -> List<Course> {
+  claim result == @items()
+  claim every course in result {
+    course.choice is not some(choice) or @ranks.has(choice.position)
+  }
+
+  @packed.map(one => unpack(one, @ranks))
+}
 
 fn rank_of(position: Str, ranks: Ranks) -> Rank {
   u8(ranks.find(position) else panic("the playbook keeps every position that a draft names"))
 }
 
 fn pack(course: Course, ranks: Ranks) -> Packed {
+  claim result.is_within(ranks) and unpack(result, ranks) == course
+
   Case { outcome, our_opening, their_opening, rounds_to_settle, rounds_in_deal } = course.case
   Packed {
     outcome: match outcome {

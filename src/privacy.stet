@@ -2,6 +2,7 @@
 // calls this code. Each function asks the same thing of two states that look alike to the caller.
 import server/http { SignedIn }
 import ./bar_routes
+import ./briefing_routes
 import ./deal_routes
 import ./draft_routes
 import ./history_routes
@@ -104,6 +105,22 @@ pub fn precedents_are_same(
   proof same_deals_are_seen(a, b, viewer.id)
   in_a = answer(() => precedent_routes.precedents(a, viewer, deal, clause, similar))
   in_b = answer(() => precedent_routes.precedents(b, viewer, deal, clause, similar))
+  proof_only(identical(in_a, in_b))
+}
+
+pub fn briefing_is_same(
+  a: State,
+  b: State,
+  viewer: SignedIn<Text>,
+  deal: Str,
+  similar: Similar,
+) -> ProofOnly<Bool> fails nothing {
+  proved require a.looks_like(b, viewer.id)
+  claim result
+
+  proof same_deals_are_seen(a, b, viewer.id)
+  in_a = answer(() => briefing_routes.briefing(a, viewer, deal, similar))
+  in_b = answer(() => briefing_routes.briefing(b, viewer, deal, similar))
   proof_only(identical(in_a, in_b))
 }
 
