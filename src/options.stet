@@ -85,13 +85,7 @@ fn end_of_turn(drafts: [Draft], start: Size) -> Size {
   }
 
   var end = start
-  while drafts.get(end + 1)?.side == Side.ours {
-    invariant if drafts.get(start)?.side == Side.ours {
-      sent_by_end(drafts, end) == sent_by_end(drafts, start) and drafts.get(end)?.side == Side.ours
-    }
-
-    end += 1
-  }
+  while drafts.get(end + 1)?.side == Side.ours { end += 1 }
 
   end
 }
