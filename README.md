@@ -54,13 +54,14 @@ Bodies are JSON, and an error is `{"error", "message"}`, often with a `field`. T
 | `GET /deals/:deal/bars`, `PUT` or `DELETE /deals/:deal/bars/:member` | partner | Lists, sets or lifts bars |
 | `GET /deals/:deal/history` | lawyer | Each clause's moves, and the swaps, earliest first |
 | `GET /deals/:deal/clauses/:clause/precedents` | lawyer | How other deals went on from the same two positions, with the newest 20 move by move |
+| `GET /deals/:deal/briefing` | lawyer | For an open deal, whether holding or giving way did better on each clause, and what to offer |
 | `GET /clauses/:clause/outcomes` | partner | Typical outcomes, rounds needed, and how often each opening `held` |
 | `GET /trades?clause&limit` | lawyer | The pairs of concessions that were swapped, commonest first |
 | `GET /healthz` | anyone | Whether the server is up |
 
-Precedents, outcomes and trades take `kind`, `counterparty`, `min_value` and `max_value`, to cover only
-similar deals. They count each deal as `agreed`, `unfinished` or `abandoned`, or for a trade, say
-how many were `signed`.
+Precedents, briefings, outcomes and trades take `kind`, `counterparty`, `min_value` and `max_value`,
+to cover only similar deals. They count each deal as `agreed`, `unfinished` or `abandoned`, or for a
+trade, say how many were `signed`.
 
 | A move is | When a side |
 |-|-|
@@ -73,6 +74,34 @@ how many were `signed`.
 A swap is a turn and the very next, in which the two sides conceded on different clauses. Its
 `drafts` are the numbers of each turn's last draft, and its `round` is that of the later turn.
 
+### A briefing
+
+It's `{deal, similar, clauses, offers}`, and draws on the other similar deals, whatever their status.
+A signed or abandoned deal gets 409 `closed`.
+
+**Hold or give way.** `clauses` has each clause that's been raised and isn't settled, with the `ours`,
+`theirs` and `totals` of its precedents. `options` splits those by what we did in our first turn that
+began with the clause standing as it does today, and `no_turn` counts the ones with no such turn. An
+option has the `position` at which we ended that turn, the `move` that it would be today, or `hold`,
+and the `totals` of its deals, whose rounds are counted from that turn's. The best position is first.
+
+**What to offer.** A clause is in dispute when both sides have stated it, and differ. `offers` has
+pairs of today's disputes, one to `give` and one to `get`. A chance for a pair is a turn of ours that
+began with `give` in dispute, ended with `get` in dispute, and was answered. `gave` counts the `turns`
+in which we conceded `give`, and `held` the rest. Each says how many we `won`, by their conceding
+`get` in the answer. A turn concedes as it does in a swap.
+
+`extra` is how many more times we got that clause by giving way than we'd have expected to by standing
+firm. Say that we gave way on the cap 10 times, and they conceded the governing law in 8. When we held,
+they conceded it 7 times in 20, so in 10 turns we'd have got it about 3.5 times anyway. That's rounded
+up to 4, and `extra` is the other 4. A clause that they give up whatever we do earns nothing.
+
+**Over a few dozen deals, `extra` can be luck.** The list picks the best of many pairs, and one long
+deal can supply many chances. So look at the `turns` behind an offer before you rely on it. A pair is
+only listed if we've held at least once and its `extra` is at least 1. The 20 highest are shown.
+
+### Limits
+
 The playbook has up to 500 clauses, and since none can be removed, that's final. A clause has up to
 50 positions, a draft up to 200 clauses, and a deal up to 200 drafts.
 
@@ -82,7 +111,8 @@ if its characters average two bytes or less. `GET /clauses/:clause` works either
 
 Reports read every deal. Over 20,000 deals of 10 drafts and 30 clauses, each took 0.2 to 0.8 s, and
 the server's memory peaked at 750 MB. Trades take longest over the largest deals: 5 to 10 s for 80
-of them.
+of them. A briefing with all 30 clauses in dispute took 2 s over the 20,000, or 3 s with the longest
+ids. One with 200 in dispute took 3 s over 100 of the largest deals.
 
 ## What's proved, and what isn't
 
@@ -113,11 +143,17 @@ Of the reports, which cover just the similar deals that the caller isn't barred 
 - Trades count each such deal once for each pair that it swapped, and `signed` counts the signed
   ones. The list is in order, and leaves out only what `clause` and `limit` rule out. Finding a deal's
   swaps is only tested.
+- A briefing is given for just the open deals that the caller can see, and has each unsettled clause,
+  with the same totals as its precedents. Each precedent counts once, under the position at which we
+  ended our first turn from today's two positions, or in `no_turn`, so those add up to the clause's
+  `totals.deals`. An option's totals are right, and count only signed deals as agreed.
+- A briefing's clauses and offers take nothing from the caller's own deal but where its clauses stand.
+  Finding and counting the chances, `extra`, and which offers are listed are only tested.
 
 Of bars (src/access.stet and src/privacy.stet):
 - If barring someone succeeds, as a deal is opened or later, they're barred from it, and no bar is
   lost. Lifting a bar removes just that one.
-- No reply or refusal of the eight GET routes that read deals depends on a deal that the caller is
+- No reply or refusal of the nine GET routes that read deals depends on a deal that the caller is
   barred from, or on whether it exists.
 
 **Where the proofs stop.** The claims on replies are about the functions that the handlers call. That
@@ -131,12 +167,12 @@ that `agreed_at` adds up, is proved for a data folder that started empty, and is
 or a closed deal's status.
 
 **Only tested:** which concessions make a swap, and the kind of each move, apart from when it's a
-reopening and that a concession gives ground; how a history is put together, and the moves that are
-shown for a precedent; roles, sign-in and when an invitation code works; that a new deal leaves a
+reopening and that a concession gives ground; how a history is put together, the moves that are shown
+for a precedent, and an option's `move`; roles, sign-in and when an invitation code works; that a new deal leaves a
 partner unbarred; the `next` draft that's listed; that replies to writes don't reveal a barred deal,
 with the exception in NOTES.md; that a bar gets through when memory is full; that a playbook with
 room takes a clause, and that a full one can be revised and its trades fit in memory; and that
-drafts survive races, crashes and a failing disk. Each deal's history and all three reports are
+drafts survive races, crashes and a failing disk. Each deal's history and all four reports are
 compared whole against a plain model, with filters, bars, late clauses, withdrawals, resumed deals
 and a reordered playbook.
 
