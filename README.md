@@ -167,14 +167,14 @@ that `agreed_at` adds up, is proved for a data folder that started empty, and is
 or a closed deal's status.
 
 **Only tested:** which concessions make a swap, and the kind of each move, apart from when it's a
-reopening and that a concession gives ground; how a history is put together, the moves that are shown
-for a precedent, and an option's `move`; roles, sign-in and when an invitation code works; that a new deal leaves a
-partner unbarred; the `next` draft that's listed; that replies to writes don't reveal a barred deal,
-with the exception in NOTES.md; that a bar gets through when memory is full; that a playbook with
-room takes a clause, and that a full one can be revised and its trades fit in memory; and that
-drafts survive races, crashes and a failing disk. Each deal's history and all four reports are
-compared whole against a plain model, with filters, bars, late clauses, withdrawals, resumed deals
-and a reordered playbook.
+reopening and that a concession gives ground; how a history is put together, the moves that are
+shown for a precedent, and an option's `move`; roles, sign-in and when an invitation code works;
+that a new deal leaves a partner unbarred; the `next` draft that's listed; that replies to writes
+don't reveal a barred deal, with the exception in NOTES.md; that a bar gets through when memory is
+full; that a playbook with room takes a clause, and that a full one can be revised and its trades
+fit in memory; and that drafts survive races, crashes and a failing disk. Each deal's history and
+all four reports are compared whole against a plain model, with filters, bars, late clauses,
+withdrawals, resumed deals and a reordered playbook.
 
 An admin issues invitation codes, so could sign in as a lawyer or partner, or invent one. Bars don't
 hold against an admin who does that, or anyone who can read the data folder.
