@@ -1,7 +1,9 @@
 # Notes
 
 ## Open questions
-None.
+- Should a deal that I'm barred from stop me from opening a second copy of it? The ticket on
+  duplicates says that there's never a second copy, but refusing me would reveal the deal, which
+  rule 7 forbids. Rule 7 is kept, so I get my copy, and both count for those who can see both.
 
 ## Rules that must always hold
 1. Each deal counts exactly once in a clause's totals, however many drafts it took.
@@ -27,6 +29,9 @@ None.
     `no_turn` add up to the clause's `totals.deals`.
 15. An option never counts an unfinished or abandoned deal as agreement.
 16. A briefing never depends on a deal that I'm barred from, or uses my own deal as evidence.
+17. Opening or correcting a deal never makes a second copy of one that's already open, even when two
+    lawyers try at the same moment. Because of rule 7, that leaves out deals that I'm barred from.
+18. A request that's refused as a duplicate saves nothing.
 
 ## Other rules
 The owner has decided these, and the exception to rule 7:
@@ -53,6 +58,8 @@ The owner has decided these, and the exception to rule 7:
 - Members have no quotas, so a lawyer can fill the store, or slow the reports for everyone.
 - A bar doesn't hold against an admin who resets someone's password or invents a member, and signs
   in as them. Such an account also outlasts that admin's dismissal.
+- Two deals are duplicates when both are open, with the same name and the same counterparty. Resuming
+  a deal may make a duplicate, and those that are already stored can be worked on as usual.
 
 The rest:
 - Every member sees and may work on every deal that they aren't barred from. A bar binds partners
@@ -77,8 +84,10 @@ The rest:
 - A deal that never raised a clause isn't in that clause's totals.
 - A deal can be signed at a position that's graded unacceptable.
 - Deals aren't deleted, and a closed deal's details can still be corrected.
-- Counterparties are compared ignoring case and outer spaces. A deal with no value is outside every
-  range of values.
+- Counterparties, and deals' names, are compared ignoring case and outer spaces. A deal with no value
+  is outside every range of values.
+- `duplicate` comes after the route's other refusals. It names the oldest duplicate that I'm not
+  barred from, which is the one that `GET /deals` lists last.
 - Rounds needed come only from agreed deals. They run from the round that raised the clause to the
   one that settled it for the last time, and for a precedent, from the draft after today's position.
 - If several positions tie as the most agreed, all of them are typical.
