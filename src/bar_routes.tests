@@ -62,8 +62,8 @@ test "a deal can be barred from its start, and a mistyped member opens no deal" 
   })
 }
 
-fn open_barring(member: TestClient, barred: List<Text>) -> Reply {
-  form = json.object().put("name", "Hosting").put("kind", "saas").put("counterparty", "Acme")
+fn open_barring(member: TestClient, barred: List<Text>, name: Str = "Hosting") -> Reply {
+  form = json.object().put("name", name).put("kind", "saas").put("counterparty", "Acme")
   member.post("/deals", form.put("barred", barred).finish())
 }
 
@@ -76,7 +76,7 @@ test "a lawyer can't open a deal that's hidden from every partner and admin" {
     expect lee.client.get("/deals").int_at("deals.size") == 0
 
     expect open_barring(lee.client, [root_id]).status() == 201
-    expect open_barring(pat.client, [root_id, lee.id]).status() == 201
+    expect open_barring(pat.client, [root_id, lee.id], "Support").status() == 201
 
     expect set_access(root, pat.id, "partner", is_disabled: true).status() == 200
     expect open_barring(lee.client, [root_id]).text_at("error") == "no_partner"

@@ -79,14 +79,15 @@ pub fn post_draft(
   lawyer.post("/deals/{deal}/drafts", form.put("positions", draft.positions).finish())
 }
 
-// Opens a deal and posts its drafts. `ending` may be "sign" or "abandon". Returns the deal's id.
+// Opens a deal, under a name of its own, and posts its drafts. `ending` may be "sign" or "abandon".
+// Returns the deal's id.
 pub fn negotiate(
   lawyer: TestClient,
   lines: [Str],
   ending: Str? = none,
   kind: Str = "saas",
 ) -> Text {
-  id = open_deal(lawyer, "Hosting", kind)
+  id = open_deal(lawyer, "Hosting {Random.below(1 << 50)}", kind)
   for at, line in lines { expect post_draft(lawyer, id, at + 1, line).status() == 201 }
   if ending is some(action) {
     expect lawyer.post("/deals/{id}/{action}", "").status() == 200

@@ -8,6 +8,7 @@ pub data Paper { side: Text, positions: Map<Text, Text> }
 
 pub data Matter {
   id: Text = "",
+  name: Text = "",
   kind: Text = "",
   counterparty: Text = "",
   value: Int? = none,
@@ -118,7 +119,7 @@ fn swaps(papers: [Paper], rankings: Rankings) -> List<Swap> {
 pub fn Matter.summary(self) -> json.RawJson {
   json.object()
     .put("id", @id)
-    .put("name", "Hosting")
+    .put("name", @name)
     .put("kind", @kind)
     .put("counterparty", @counterparty)
     .put("value", @value)

@@ -94,7 +94,7 @@ fn Matter.describe(edit self, picks: [Pick; 3]) -> Text {
   @counterparty = counterparties[picks[1]]
   @value = values[picks[2]]
   json.object()
-    .put("name", "Hosting")
+    .put("name", @name)
     .put("kind", @kind)
     .put("counterparty", @counterparty)
     .put("value", @value)
@@ -154,7 +154,7 @@ fn Firm.apply(edit self, at: Int, step: Step) {
 }
 
 fn Firm.play(edit self, story: Story) {
-  var matter = Matter {}
+  var matter = Matter { name: "Hosting {@matters.size}" }
   wait(1ms)  // so that it's plain which deal is newer
   details = matter.describe(story.details)
   matter.id = @root.post("/deals", details).text_at("id")

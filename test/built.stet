@@ -35,9 +35,15 @@ pub fn log_in(name: Str) -> web.Client {
 
 data Opened is Json { id: Text }
 
+pub fn details(name: Str) -> Text {
+  json.object().put("name", name).put("kind", "saas").put("counterparty", "Acme").finish()
+}
+
+pub fn unused_name() -> Text { "Deal {Random.below(1 << 50)}" }
+
 // Returns the new deal's id.
 pub fn open_deal(api: web.Client) -> Text {
-  api.post_json<Opened>("/deals", `{"name":"Large","kind":"saas","counterparty":"Acme"}`).id
+  api.post_json<Opened>("/deals", details(unused_name())).id
 }
 
 pub fn longest_id(number: Int) -> Text { number.zero_pad(40) }

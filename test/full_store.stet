@@ -27,9 +27,9 @@ fn status_of(api: web.Client, path: Url, request: web.Request) -> Int {
 
 // Posts drafts until there's no room even for an empty deal.
 fn fill_store(lawyer: web.Client) {
-  details = `{"name":"Small","kind":"saas","counterparty":"Acme"}`
   for _ in 0..20_000 {
     built.post_draft(lawyer, built.open_deal(lawyer), 1, "ours", 200, 0) catch failure {
+      details = built.details(built.unused_name())
       status = status_of(lawyer, "/deals", web.Request { method: "POST", body: :json(details) })
       if status == 507 { return }
       if status != 201 { fail failure }
