@@ -72,7 +72,19 @@ fn State.bar_rows(self, deal: Str) -> List<(Text, Bar)> {
   keys.map(key => (key.1, @bars.get(key) else panic("the key was just found")))
 }
 
+// The oldest open deal that these details would duplicate. A barred one doesn't count, since a
+// refusal would reveal it.
+pub fn State.open_copy(self, member: Str, details: Details) -> Text? {
+  ids = @deals.all_with_key(it => it.open, details.duplicate_key()).keys()
+  ids.first_where(id => not @is_barred(member, id))
+}
+
 // ## Changing
+
+fn duplicate_of(id: Str) -> error.Error {
+  // The message is logged too, which is safe since the server made the id.
+  error.conflict(error.any_text("This deal is already open, as {id}."), code: "duplicate")
+}
 
 // Whether every bar is as it was, apart from this member's on this deal.
 spec fn State.has_other_bars_of(self, earlier: State, deal: Str, member: Str) -> Bool {
@@ -91,6 +103,7 @@ pub fn State.add_deal(edit self, tx: Tx, details: Details, barred: [Text]) -> Te
 
   id = "{uuid.v7(tx.now, Random.bytes(16))}"
   if @is_barred(tx.user_id, id) { panic("a new id has no bars") }
+  original = @open_copy(tx.user_id, details)
   @deals.insert(id, Deal(details))
 
   // No stored reply shows this deal, and withholding theirs would tell them that it exists.
@@ -100,6 +113,9 @@ pub fn State.add_deal(edit self, tx: Tx, details: Details, barred: [Text]) -> Te
   if not @is_seen_by_partner(tx, id) {
     fail error.conflict("A partner or an admin has to be able to see the deal.", code: "no_partner")
   }
+
+  // The other refusals come first.
+  if original is some(other) { fail duplicate_of(other) }
 
   id
 }

@@ -1,5 +1,6 @@
 // One negotiation: its drafts, whether it has ended, and its outcome on each clause.
 import json { Json }
+import unicode
 import server/store
 import ./drafts { Draft, latest, latest_match, standing }
 import ./playbook { Playbook, Slug, Title }
@@ -11,6 +12,11 @@ pub type Value = Int where 0 <= it
 
 pub data Details { name: Title, kind: Slug, counterparty: Title, value: Value? = none }
 pub Details is Json
+
+// Two open deals are duplicates if they have the same key.
+pub fn Details.duplicate_key(self) -> (Text, Text) {
+  (unicode.name_key(@name), unicode.name_key(@counterparty))
+}
 
 pub type Status = open | signed | abandoned
 

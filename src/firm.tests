@@ -56,6 +56,24 @@ pub fn open_deal(lawyer: TestClient, name: Str, kind: Str = "saas") -> Text {
   lawyer.post("/deals", form.put("value", 100).finish()).text_at("id")
 }
 
+pub fn details(name: Str, counterparty: Str, kind: Str = "saas", value: Int? = none) -> Text {
+  json.object()
+    .put("name", name)
+    .put("kind", kind)
+    .put("counterparty", counterparty)
+    .put("value", value)
+    .finish()
+}
+
+pub fn expect_duplicate(reply: Reply, original: Str) {
+  expect reply.status() == 409
+  expect reply.body
+    == json.object()
+      .put("error", "duplicate")
+      .put("message", "This deal is already open, as {original}.")
+      .finish()
+}
+
 // Runs a scene as the admin of a firm whose playbook is like `samples.three_clauses`.
 pub fn with_firm(scene: fn(TestClient)) {
   with_server(() => {

@@ -13,9 +13,18 @@ import ./roles { Role }
 
 pub data Bar { set_by: Text, set_at: Moment }
 
+// The key isn't unique, since old data, a resumed deal or a bar can each leave duplicates.
+data DealIndexes { open: store.Index<(Text, Text)> }
+
+DealIndexes is store.Indexes<Text, Deal> {
+  fn add_keys(edit self, _id: Text, deal: Deal) {
+    if deal.status is :open { @open.add(deal.details.duplicate_key()) }
+  }
+}
+
 pub type State {
   pub clauses: store.Table<Text, Clause> = store.Table(),
-  deals: store.Table<Text, Deal> = store.Table(),
+  deals: store.Table<Text, Deal, store.InMemory, DealIndexes> = store.Table(),
   bars: store.Table<(Text, Text), Bar> = store.Table(),   // by deal and member
   pub inviters: store.Table<Text, Text> = store.Table(),  // who issued each member's newest code
 }

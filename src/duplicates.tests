@@ -1,0 +1,159 @@
+// Scenes in which a deal would be open twice.
+import json
+import tasks
+import server/scenarios { TestClient, kill, start, wait }
+import ./firm { details, expect_duplicate, hire, open_deal, post_draft, with_firm }
+
+with scenarios
+
+// The scene is given the admin, and the id of the one deal, which is Hosting with Acme.
+fn with_hosting(scene: fn(TestClient, Str)) {
+  with_firm(root => {
+    hosting = open_deal(root, "Hosting")
+    wait(1ms)  // so that it's plain which deal is oldest
+    scene(root, hosting)
+  })
+}
+
+// ## Opening
+
+test "a deal that's open can't be opened again, whatever its spelling, kind or value" {
+  with_hosting((root, hosting) => {
+    lee = hire(root, "lee").client
+    again = details(" hosting ", "ACME", kind: "nda", value: 5)
+    expect_duplicate(lee.post("/deals", again), hosting)
+    listed = lee.get("/deals")
+    expect listed.int_at("deals.size") == 1 and listed.text_at("deals.0.id") == hosting
+
+    kill()
+    start([])
+    expect_duplicate(lee.post("/deals", again), hosting)
+  })
+}
+
+test "a duplicate needs both the same name and the same counterparty" {
+  with_hosting((root, _) => {
+    for (name, counterparty) in [
+      ("Hosting", "Bolt"),
+      ("Hosting 2", "Acme"),
+      ("Acme", "Hosting"),
+      ("Hostin", "gAcme"),
+      ("Host ing", "Acme"),
+    ] {
+      expect root.post("/deals", details(name, counterparty)).status() == 201
+    }
+  })
+}
+
+test "names are compared whole, in any script" {
+  with_firm(root => {
+    long = "É".repeat(199)
+    id = root.post("/deals", details("{long}a", "{long}a")).text_at("id")
+    expect_duplicate(root.post("/deals", details("é".repeat(199) + "A", "{long}A")), id)
+    expect root.post("/deals", details("{long}b", "{long}a")).status() == 201
+    expect root.post("/deals", details("{long}a", "{long}b")).status() == 201
+  })
+}
+
+test "a deal that's been abandoned or signed can be opened again" {
+  with_hosting((root, hosting) => {
+    expect root.post("/deals/{hosting}/abandon", "").status() == 200
+    second = root.post("/deals", details("Hosting", "Acme"))
+    expect second.status() == 201
+
+    id = second.text_at("id")
+    for at, line in ["ours cap=a", "theirs cap=a"] { _ = post_draft(root, id, at + 1, line) }
+    expect root.post("/deals/{id}/sign", "").status() == 200
+    expect root.post("/deals", details("Hosting", "Acme")).status() == 201
+  })
+}
+
+test "a deal that's been renamed holds its new name, and not its old one" {
+  with_hosting((root, hosting) => {
+    expect root.put("/deals/{hosting}", details("Old hosting", "Acme")).status() == 200
+    expect root.post("/deals", details("Hosting", "Acme")).status() == 201
+    expect_duplicate(root.post("/deals", details("old hosting", "Acme")), hosting)
+  })
+}
+
+test "of twelve requests at once, one opens the deal and the rest are sent to it" {
+  with_hosting((root, _) => {
+    lawyers = [root, hire(root, "lee").client]
+    replies = simulate(only: [], () => {
+      tasks.map_index(12, i => lawyers[i % 2].post("/deals", details("Support", "Bolt")))
+    })
+
+    opened = replies.filter(reply => reply.status() == 201)
+    expect opened.size == 1 and root.get("/deals").int_at("deals.size") == 2
+    for reply in replies.filter(reply => reply.status() != 201) {
+      expect_duplicate(reply, opened[0].text_at("id"))
+    }
+  })
+}
+
+test "whatever fails, two openings and a retry leave one deal" {
+  with_firm(root => {
+    support = details("Support", "Bolt")
+    replies = simulate(() => tasks.map_index(2, _ => root.post("/deals", support)))
+    retry = root.post("/deals", support)
+    for reply in replies.filter(reply => reply.end is :status(201)) {
+      expect_duplicate(retry, reply.text_at("id"))
+    }
+
+    expect root.get("/deals").int_at("deals.size") == 1
+  })
+}
+
+test "an opening that's repeated with its key gets its first answer" {
+  with_hosting((root, _) => {
+    (keyed, support) = (root.with_header("idempotency-key", "k"), details("Support", "Acme"))
+    (first, repeat) = (keyed.post("/deals", support), keyed.post("/deals", support))
+    expect first.status() == 201 and repeat.status() == 201 and repeat.body == first.body
+
+    rekeyed = root.with_header("idempotency-key", "other")
+    expect_duplicate(rekeyed.post("/deals", support), first.text_at("id"))
+  })
+}
+
+test "a refused opening doesn't use up its key" {
+  with_hosting((root, hosting) => {
+    keyed = root.with_header("idempotency-key", "k")
+    expect_duplicate(keyed.post("/deals", details("Hosting", "Acme")), hosting)
+    expect keyed.post("/deals", details("Hosting 2", "Acme")).status() == 201
+  })
+}
+
+test "an opening's other refusals come first" {
+  with_hosting((root, hosting) => {
+    root_id = root.get("/members").text_at("members.0.id")
+    (lee, kim) = (hire(root, "lee"), hire(root, "kim"))
+    expect root.post("/deals", details("Hosting", "Acme", value: -1)).status() == 400
+
+    form = json.object().put("name", "Hosting").put("kind", "saas").put("counterparty", "Acme")
+    for (barred, code) in [
+      ("nobody", "unknown_member"),
+      (lee.id[..], "own_bar"),
+      (root_id[..], "no_partner"),
+    ] {
+      expect lee.client.post("/deals", form.put("barred", [barred]).finish()).text_at("error")
+        == code
+    }
+
+    expect_duplicate(lee.client.post("/deals", form.put("barred", [kim.id]).finish()), hosting)
+    expect root.get("/deals/{hosting}/bars").int_at("bars.size") == 0
+  })
+}
+
+test "a deal that a lawyer is barred from doesn't stop them, and is never named to them" {
+  with_hosting((root, hosting) => {
+    (lee, again) = (hire(root, "lee"), details("Hosting", "Acme"))
+    expect root.put("/deals/{hosting}/bars/{lee.id}", "").status() == 204
+    own = lee.client.post("/deals", again)
+    expect own.status() == 201
+    expect_duplicate(lee.client.post("/deals", again), own.text_at("id"))
+    expect_duplicate(root.post("/deals", again), hosting)
+
+    expect root.delete("/deals/{hosting}/bars/{lee.id}").status() == 204
+    expect_duplicate(lee.client.post("/deals", again), hosting)
+  })
+}
