@@ -134,6 +134,18 @@ pub fn State.change_deal<E>(edit self, tx: Tx, id: Str, change: fn(edit Deal) fa
   deal
 }
 
+// Returns the corrected deal. It may stay a duplicate of those that it already duplicates.
+pub fn State.correct_deal(edit self, tx: Tx, id: Str, details: Details) -> Deal {
+  deal = @visible_deal(tx.user_id, id)
+  if deal.status is :open
+      and details.duplicate_key() != deal.details.duplicate_key()
+      and @open_copy(tx.user_id, details) is some(other) {
+    fail duplicate_of(other)
+  }
+
+  @change_deal(tx, id, stored => stored.details = details)
+}
+
 pub fn State.add_bar(edit self, edit tx: Tx, deal: Str, member: Str) {
   claim if succeeds { @bars.row((deal, member)) is not none }
   claim @has_other_bars_of(old self, deal, member)

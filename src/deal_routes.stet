@@ -70,7 +70,7 @@ pub fn summary_of(state: State, viewer: SignedIn<Text>, deal: Str) -> Summary {
 
 fn correct(caller: SignedIn<Text>, request: Request, deal: Str, details: Details) -> Response {
   database.write(request, caller, (state, tx) => {
-    corrected = state.change_deal(tx, deal, stored => stored.details = details)
+    corrected = state.correct_deal(tx, deal, details)
     http.json_of(200, summary(deal, corrected))
   })
 }

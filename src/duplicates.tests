@@ -157,3 +157,91 @@ test "a deal that a lawyer is barred from doesn't stop them, and is never named 
     expect_duplicate(lee.client.post("/deals", again), hosting)
   })
 }
+
+// ## Correcting
+
+test "only a closed deal can be corrected to match one that's open" {
+  with_hosting((root, hosting) => {
+    support = open_deal(root, "Support")
+    (path, renamed) = ("/deals/{support}", details("HOSTING", "Acme"))
+    before = root.get(path)
+    expect_duplicate(root.put(path, renamed), hosting)
+    expect root.get(path).text_at("name") == "Support" and root.get(path).body == before.body
+
+    expect root.post("{path}/abandon", "").status() == 200
+    expect root.put(path, renamed).status() == 200
+  })
+}
+
+test "a counterparty can't be corrected to make a duplicate either" {
+  with_hosting((root, hosting) => {
+    path = "/deals/{root.post("/deals", details("Hosting", "Bolt")).text_at("id")}"
+    expect_duplicate(root.put(path, details("Hosting", " acme")), hosting)
+
+    expect root.post("/deals/{hosting}/abandon", "").status() == 200
+    expect root.put(path, details("Hosting", " acme")).status() == 200
+  })
+}
+
+test "resuming a deal may make a duplicate, and both can be worked on" {
+  with_hosting((root, hosting) => {
+    pat = hire(root, "pat", "partner").client
+    expect root.post("/deals/{hosting}/abandon", "").status() == 200
+    second = open_deal(root, "Hosting")
+    expect pat.post("/deals/{hosting}/resume", "").status() == 200
+    expect_duplicate(root.post("/deals", details("Hosting", "Acme")), hosting)
+
+    path = "/deals/{second}"
+    expect root.put(path, details("Hosting", "Acme", value: 7)).status() == 200
+    expect root.put(path, details("HOSTING", "Acme", value: 7)).status() == 200
+    expect post_draft(root, second, 1, "ours cap=a").status() == 201
+
+    // Once it has stopped being a duplicate, it can't go back.
+    expect root.put(path, details("Support", "Acme")).status() == 200
+    expect_duplicate(root.put(path, details("Hosting", "Acme")), hosting)
+  })
+}
+
+test "a correction's other refusals come first" {
+  with_hosting((root, _) => {
+    (lee, support) = (hire(root, "lee"), open_deal(root, "Support"))
+    expect root.put("/deals/{support}", details("Hosting", "Acme", value: -1)).status() == 400
+    expect root.put("/deals/other", details("Hosting", "Acme")).status() == 404
+
+    _ = root.put("/deals/{support}/bars/{lee.id}", "")
+    expect lee.client.put("/deals/{support}", details("Hosting", "Acme")).status() == 404
+  })
+}
+
+test "a correction that's repeated with its key gets its first answer" {
+  with_hosting((root, hosting) => {
+    (keyed, path) = (root.with_header("idempotency-key", "k"), "/deals/{hosting}")
+    first = keyed.put(path, details("Support", "Acme"))
+    _ = root.put(path, details("Hosting", "Acme"))
+    _ = open_deal(root, "Support")
+
+    repeat = keyed.put(path, details("Support", "Acme"))
+    expect repeat.status() == 200 and repeat.body == first.body
+    expect root.get(path).text_at("name") == "Hosting"
+  })
+}
+
+test "when two corrections and an opening race for one name, one of them gets it" {
+  with_hosting((root, hosting) => {
+    lawyers = [root, hire(root, "lee").client, hire(root, "kim").client]
+    (ids, lease) = ([hosting, open_deal(root, "Support")[..]], details("Lease", "Acme"))
+    replies = simulate(only: [], () => tasks.map_index(3, i => {
+      if i < 2 {
+        lawyers[i].put("/deals/{ids[i]}", lease)
+      } else {
+        lawyers[i].post("/deals", lease)
+      }
+    }))
+
+    won = replies.filter(reply => reply.status() != 409)
+    expect won.size == 1 and root.get("/deals").body.count("Lease") == 1
+    for reply in replies.filter(reply => reply.status() == 409) {
+      expect_duplicate(reply, won[0].text_at("id"))
+    }
+  })
+}

@@ -4,7 +4,7 @@ import server/access_test { Customer }
 import server/request_search
 import server/scenarios
 import server/two_worlds
-import ./firm { hire, log_in, negotiate, post_draft, with_firm }
+import ./firm { details, expect_duplicate, hire, log_in, negotiate, post_draft, with_firm }
 
 with scenarios
 
@@ -42,7 +42,7 @@ test "each route refuses strangers, and the roles that it isn't for" {
   access_test.run(with_playbook, set_up_firm, [:shared("/*")])
 }
 
-// This runs in two worlds, and the barred deal exists in only one. Those who are barred then try
+// This runs in two worlds, and the barred deals exist in only one. Those who are barred then try
 // every route, and the test fails if they're sent anything different.
 test "those who are barred from a deal can't tell that it exists" {
   set_time_limit(5m)
@@ -54,13 +54,25 @@ test "those who are barred from a deal can't tell that it exists" {
     own = negotiate(lee.client, lines[..2])
 
     _ = worlds.secretly(owner: root, outsiders: [pat.client, lee.client], () => {
-      details = json.object().put("name", "Merger").put("kind", "saas").put("counterparty", "Acme")
-      opened = root.post("/deals", details.put("barred", [pat.id, lee.id]).finish())
+      form = json.object()
+        .put("kind", "saas")
+        .put("counterparty", "Acme")
+        .put("barred", [pat.id, lee.id])
+      for name in ["Lease", "Loan"] {
+        expect root.post("/deals", form.put("name", name).finish()).status() == 201
+      }
+
+      opened = root.post("/deals", form.put("name", "Merger").finish())
       id = opened.text_at("id")
       for at, line in lines { expect post_draft(root, id, at + 1, line).status() == 201 }
       expect root.post("/deals/{id}/sign", "").status() == 200
       opened
     })
+
+    // These would be duplicates of the barred deals that are still open.
+    expect pat.client.post("/deals", details("Lease", "Acme")).status() == 201
+    expect lee.client.put("/deals/{own}", details("Loan", "Acme")).status() == 200
+    expect_duplicate(pat.client.post("/deals", details("Loan", "Acme")), own)
 
     worlds.also_get([
       "/deals?limit=1",
