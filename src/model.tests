@@ -332,6 +332,26 @@ pub fn trades(
   json.object().put("similar", filter).put("deals", swapped.size).put("trades", rows).finish()
 }
 
+// ## Duplicates
+
+fn is_alike(a: Str, b: Str) -> Bool { a.trim().lower_ascii() == b.trim().lower_ascii() }
+
+fn Matter.duplicates(self, other: Matter) -> Bool {
+  @id != other.id
+    and @status == "open"
+    and other.status == "open"
+    and is_alike(@name, other.name)
+    and is_alike(@counterparty, other.counterparty)
+}
+
+// The id that's given in refusing to save `wanted`, if it's refused. `seen` is oldest first, and
+// `was` is none for a new deal.
+pub fn duplicated(seen: [Matter], was: Matter?, wanted: Matter) -> Text? {
+  seen.first_where(other => {
+    wanted.duplicates(other) and not (was is some(earlier) and earlier.duplicates(other))
+  })?.id
+}
+
 // ## A briefing
 
 // A turn of ours, as how many papers had been sent when it began, ended and had been answered.

@@ -2,7 +2,7 @@
 import json
 import random
 import server/scenarios { TestClient, kill, start, wait }
-import ./firm { Person, hire, put_clause, with_firm }
+import ./firm { Person, expect_duplicate, hire, put_clause, with_firm }
 import ./model { Filter, Matter, Paper, Rankings, clause_ids }
 
 // Everything comes from a few values, so that deals often match each other and the filters.
@@ -268,4 +268,90 @@ test "the reports agree with the model over 200 deals" with scenarios {
     stories,
     List.filled_by(800, i => (u8(i / 4), if i == 400 { :crash } else { random_step(edit rng) })),
   )
+}
+
+// ## Duplicates
+
+const names: List<Text> = ["Hosting", " HOSTING ", "Support"]
+
+data Naming { is_by_pat: Bool, name: Pick, counterparty: Pick }
+
+// Opens a deal, or corrects the one at `at`.
+fn Firm.save(edit self, at: Int?, naming: Naming) {
+  client = if naming.is_by_pat { copy @pat.client } else { copy @root }
+  seen = @matters.filter(one => not (naming.is_by_pat and @barred.has(one.id)))
+  was = at.map(index => copy @matters[index])
+  (name, counterparty) = (names[naming.name], counterparties[naming.counterparty])
+  wanted = Matter { ..(was else Matter { kind: "saas" }), name, counterparty }
+
+  wait(1ms)  // so that it's plain which deal is newer
+  (method, path) = if was is none { ("POST", "/deals") } else { ("PUT", "/deals/{wanted.id}") }
+  reply = client.call(method, path, firm.details(name, counterparty))
+
+  if naming.is_by_pat and @barred.has(wanted.id) {
+    expect reply.status() == 404
+  } else if model.duplicated(seen, was, wanted) is some(original) {
+    expect_duplicate(reply, original)
+  } else if at is some(index) {
+    expect reply.status() == 200
+    @matters[index] = wanted
+  } else {
+    expect reply.status() == 201
+    @matters.push(Matter { ..wanted, id: reply.text_at("id") })
+  }
+}
+
+type NamingStep = open(Naming) | correct(Naming) | sign | abandon | resume | bar | lift | crash
+
+// Each step names a deal by number, though an opening and a crash don't use it.
+fn compare_duplicates(steps: [(u8, NamingStep)]) {
+  with_firm(root => {
+    var both = Firm { root, pat: hire(root, "pat", "partner") }
+    both.save(none, Naming { is_by_pat: false, name: 0, counterparty: 0 })
+    for (number, step) in steps {
+      at = Int(number) % both.matters.size
+      match step {
+        :open(naming) => both.save(none, naming)
+        :correct(naming) => both.save(at, naming)
+        :sign => both.apply(at, :settle_and_sign)
+        :abandon => both.apply(at, :abandon)
+        :resume => both.apply(at, :resume)
+        :bar => both.apply(at, :bar)
+        :lift => both.apply(at, :lift)
+        :crash => both.apply(at, :crash)
+      }
+
+      expect root.get("/deals?limit=200").json_at("deals")
+        == json.encode(both.matters.reversed().map(one => one.summary()))
+    }
+  })
+}
+
+type NamingSteps = List<(u8, NamingStep)> where it.size <= 40
+
+test "duplicates are refused just as the model says" (steps: NamingSteps) with scenarios {
+  set_time_limit(5m)
+  compare_duplicates(steps)
+}
+
+// A short run seldom has several copies of a deal, with only the oldest of them barred.
+test "duplicates are refused just as the model says over 600 steps" with scenarios {
+  set_time_limit(5m)
+  var rng = random.new(1)
+  compare_duplicates(List.filled_by(600, _ => {
+    naming = Naming { is_by_pat: rng.below(2) == 0, name: rng.below(3), counterparty: rng.below(3) }
+    steps: List<NamingStep> = [
+      :open(naming),
+      :open(naming),
+      :correct(naming),
+      :correct(naming),
+      :sign,
+      :abandon,
+      :abandon,
+      :resume,
+      :bar,
+      :lift,
+    ]
+    (u8(rng.below(256)), steps[rng.below(steps.size)])
+  }))
 }
