@@ -72,11 +72,16 @@ fn State.bar_rows(self, deal: Str) -> List<(Text, Bar)> {
   keys.map(key => (key.1, @bars.get(key) else panic("the key was just found")))
 }
 
-// The oldest open deal that these details would duplicate. A barred one doesn't count, since a
-// refusal would reveal it.
-pub fn State.open_copy(self, member: Str, details: Details) -> Text? {
+// The open deals that these details would duplicate, oldest first. A barred one doesn't count,
+// since a refusal would reveal it.
+pub fn State.open_copies(self, member: Str, details: Details) -> List<Text> {
+  claim result.strictly_sorted((a, b) => a < b)
+  claim every id: Text {
+    result.has(id) == (@deal_for(member, id) is some(deal) and deal.is_open_as(details))
+  }
+
   ids = @deals.all_with_key(it => it.open, details.duplicate_key()).keys()
-  ids.first_where(id => not @is_barred(member, id))
+  ids.filter(id => not @is_barred(member, id))
 }
 
 // ## Changing
@@ -101,9 +106,16 @@ pub fn State.add_deal(edit self, tx: Tx, details: Details, barred: [Text]) -> Te
 
   claim every key: (Text, Text) { (old @bars).row(key) is none or @bars.row(key) is not none }
 
+  // Nobody opens a deal that they can see is open already.
+  claim if succeeds {
+    every other: Text {
+      (old self).deal_for(tx.user_id, other) is not some(deal) or not deal.is_open_as(details)
+    }
+  }
+
   id = "{uuid.v7(tx.now, Random.bytes(16))}"
   if @is_barred(tx.user_id, id) { panic("a new id has no bars") }
-  original = @open_copy(tx.user_id, details)
+  original = @open_copies(tx.user_id, details).first()
   @deals.insert(id, Deal(details))
 
   // No stored reply shows this deal, and withholding theirs would tell them that it exists.
@@ -136,10 +148,23 @@ pub fn State.change_deal<E>(edit self, tx: Tx, id: Str, change: fn(edit Deal) fa
 
 // Returns the corrected deal. It may stay a duplicate of those that it already duplicates.
 pub fn State.correct_deal(edit self, tx: Tx, id: Str, details: Details) -> Deal {
+  claim succeeds
+    == ((old self).deal_for(tx.user_id, id) is some(was)
+      and (was.status is not :open or every other: Text {
+        other == id
+          or (old self).deal_for(tx.user_id, other) is not some(rival)
+          or not rival.is_open_as(details)
+          or rival.is_open_as(was.details)
+      }))
+
+  claim if succeeds { @deals.row(id) is some(saved) and saved.details == details }
+  claim @deals.differs_only_at(old @deals, id) and identical(@bars, old @bars)
+  claim if fails { identical(self, old self) }
+
   deal = @visible_deal(tx.user_id, id)
   if deal.status is :open
       and details.duplicate_key() != deal.details.duplicate_key()
-      and @open_copy(tx.user_id, details) is some(other) {
+      and @open_copies(tx.user_id, details).first() is some(other) {
     fail duplicate_of(other)
   }
 

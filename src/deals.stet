@@ -63,6 +63,13 @@ pub type Refusal =
 
 pub fn Deal.new(details: Details) -> Deal { Deal { details } }
 
+// Whether another open deal with these details would be a duplicate of this one.
+pub spec fn Deal.is_open_as(self, details: Details) -> Bool {
+  @status is :open
+    and unicode.name_key(@details.name) == unicode.name_key(details.name)
+    and unicode.name_key(@details.counterparty) == unicode.name_key(details.counterparty)
+}
+
 // Tells a draft from the withdrawn ones that had its number.
 pub fn Deal.version_of(self, number: Int) -> Int { @versions.get(number) else 1 }
 

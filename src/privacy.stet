@@ -1,9 +1,11 @@
-// Proves that no GET's reply or refusal depends on a deal that its caller is barred from. Nothing
-// calls this code. Each function asks the same thing of two states that look alike to the caller.
+// Proves that no GET's reply or refusal, and no search for duplicates, depends on a deal that its
+// caller is barred from. Nothing calls this code. Each function asks the same thing of two states
+// that look alike to the caller.
 import server/http { SignedIn }
 import ./bar_routes
 import ./briefing_routes
 import ./deal_routes
+import ./deals { Details }
 import ./draft_routes
 import ./history_routes
 import ./outcome_routes
@@ -152,5 +154,17 @@ pub fn trades_are_same(
 
   in_a = answer(() => trade_routes.trades(a, viewer, similar, wanted))
   in_b = answer(() => trade_routes.trades(b, viewer, similar, wanted))
+  proof_only(identical(in_a, in_b))
+}
+
+pub fn copies_are_same(a: State, b: State, member: Str, details: Details) -> ProofOnly<Bool>
+    fails nothing {
+  proved require a.looks_like(b, member)
+  claim result
+
+  (in_a, in_b) = (a.open_copies(member, details), b.open_copies(member, details))
+  prove every id in in_a { in_b.has(id) }
+  prove every id in in_b { in_a.has(id) }
+  proof same_members_sorted(in_a, in_b, (x, y) => x < y)
   proof_only(identical(in_a, in_b))
 }

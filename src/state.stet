@@ -133,6 +133,19 @@ pub State is saved_state.Stored {
 
     tx.guard_rule("a closed deal stays as it is until a partner resumes it", closed_is_fixed)
 
+    // A deal that keeps its key may be a duplicate already, or become one by being resumed.
+    has_no_copy = deals.all_changes(before.deals, (id, old_deal, new_deal) => {
+      deal = new_deal else return true
+      deal.status is not :open
+        or (old_deal is some(earlier)
+          and earlier.details.duplicate_key() == deal.details.duplicate_key())
+        or after.open_copies(tx.user_id, deal.details).all(other => other == id)
+    })
+
+    kept_single =
+      tx.keeps_rule("nobody opens or corrects a deal to duplicate one they see", has_no_copy)
+    proved require kept_single
+
     is_unbarred =
       deals.all_changes(before.deals, (id, _, _) => not before.is_barred(tx.user_id, id))
     kept_unbarred = tx.keeps_rule("nobody changes a deal that they're barred from", is_unbarred)

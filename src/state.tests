@@ -1,7 +1,7 @@
 // These tests break each rule in `State.rules` on purpose. The routes never do, so nothing else
 // would notice if a rule were weakened or removed.
 import ./deals { Status }
-import ./playbook { Position, PositionId }
+import ./playbook { Position, PositionId, Title }
 import ./samples
 
 fn cap(ids: [PositionId]) -> Clause {
@@ -96,6 +96,41 @@ test "a closed deal stays as it is until a partner resumes it" {
   expect not is_allowed("pat", :partner, state => state.deals.remove("closed"))
 }
 
+fn named(name: Title, status: Status = :open) -> Deal {
+  var deal = samples.deal(["ours cap=a"], status)
+  deal.details.name = name
+  deal
+}
+
+// The deals "open" and "long" start out as duplicates, named Hosting.
+test "nobody opens or corrects a deal to duplicate one they see" {
+  expect is_allowed("lee", :lawyer, state => state.deals.put("new", named("Support")))
+  expect not is_allowed("lee", :lawyer, state => state.deals.put("new", named("hosting")))
+  expect not is_allowed("lee", :lawyer, state => {
+    for id in ["new", "newer"] { state.deals.put(id, named("Support")) }
+  })
+
+  expect is_allowed("lee", :lawyer, state => state.deals.put("open", named("HOSTING")))
+  expect is_allowed("pat", :partner, state => state.deals.put("closed", named("Hosting")))
+
+  var before = starting_state()
+  before.deals.put("support", named("Support"))
+  before.bars.put(("support", "kim"), bar())
+  expect not is_allowed_from(
+    before,
+    "lee",
+    :lawyer,
+    state => state.deals.put("open", named("Support")),
+  )
+  expect is_allowed_from(
+    before,
+    "lee",
+    :lawyer,
+    state => state.deals.put("closed", named("Support", :abandoned)),
+  )
+  expect is_allowed_from(before, "kim", :lawyer, state => state.deals.put("new", named("Support")))
+}
+
 test "nobody changes a deal that they're barred from" {
   expect is_allowed("pat", :partner, state => state.deals.put("open", samples.deal([])))
   expect not is_allowed("kim", :partner, state => state.deals.put("open", samples.deal([])))
@@ -106,7 +141,7 @@ test "only a partner who can see a deal changes its bars, once it's open" {
   expect not is_allowed("kim", :partner, state => state.bars.remove(("open", "kim")))
   expect not is_allowed("lee", :lawyer, state => state.bars.put(("open", "pat"), bar()))
   expect is_allowed("lee", :lawyer, state => {
-    state.deals.put("new", samples.deal([]))
+    state.deals.put("new", named("Support"))
     state.bars.put(("new", "pat"), bar())
   })
 }
