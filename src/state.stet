@@ -37,13 +37,8 @@ pub fn State.playbook(self) -> Playbook {
   claim every id: Text { result.has(id) == @clauses.has(id) }
   claim every id, ranks in result { @clauses.row(id) is some(clause) and ranks == clause.ranks() }
 
-  spec rows = @clauses.entries()
   var playbook = Playbook()
-  for done, id in @clauses.all().keys() {
-    invariant every key: Text {
-      playbook.has(key) == any row in rows[..done] { row.0 == key }
-    }
-
+  for id in @clauses.all().keys() {
     playbook[id] = @clauses.read(id, clause => clause.ranks()) else panic("the key was just found")
   }
 
