@@ -87,7 +87,8 @@ The rest:
 - Counterparties, and deals' names, are compared ignoring case and outer spaces. A deal with no value
   is outside every range of values.
 - `duplicate` comes after the route's other refusals. It names the oldest duplicate that I'm not
-  barred from, which is the one that `GET /deals` lists last.
+  barred from, which is the one that `GET /deals` lists last. It has nothing to save, so it's given
+  even when the store is full.
 - Rounds needed come only from agreed deals. They run from the round that raised the clause to the
   one that settled it for the last time, and for a precedent, from the draft after today's position.
 - If several positions tie as the most agreed, all of them are typical.

@@ -43,9 +43,9 @@ Bodies are JSON, and an error is `{"error", "message"}`, often with a `field`. T
 | `POST /logout`, `PUT /me/password` `{old_password, password}` | lawyer | Ends the session, or changes the password |
 | `GET /members`, `GET /clauses`, `GET /clauses/:clause` | lawyer | The firm's people, and its playbook |
 | `PUT /clauses/:clause` `{title, positions}` | partner | Saves a clause's ranked list, best first |
-| `POST /deals` `{name, kind, counterparty, value?, barred?}` | lawyer | Opens a deal. `barred` lists members' ids, and has to leave a partner or admin who isn't dismissed |
+| `POST /deals` `{name, kind, counterparty, value?, barred?}` | lawyer | Opens a deal, unless it's a duplicate. `barred` lists members' ids, and has to leave a partner or admin who isn't dismissed |
 | `GET /deals?limit&before` | lawyer | Lists deals, newest first. Pass a page's `next` as `before` |
-| `GET /deals/:deal`, `PUT /deals/:deal` | lawyer | Shows or corrects a deal's details |
+| `GET /deals/:deal`, `PUT /deals/:deal` | lawyer | Shows or corrects a deal's details. A correction can't make a new duplicate |
 | `POST /deals/:deal/drafts` `{number, version?, side, positions}` | lawyer | Records the next draft, from `ours` or `theirs`. Its `version`, which is 1 if it's left out, has to be the one that it would get |
 | `GET /deals/:deal/drafts` | lawyer | Lists the drafts, and gives `next`, the `{number, version}` to post. A number's `version` goes up each time that it's withdrawn |
 | `DELETE /deals/:deal/drafts/:number?version` | lawyer | Withdraws the last draft, if it has that `version`, which is 1 if it's left out |
@@ -73,6 +73,19 @@ trade, say how many were `signed`.
 
 A swap is a turn and the very next, in which the two sides conceded on different clauses. Its
 `drafts` are the numbers of each turn's last draft, and its `round` is that of the later turn.
+
+### Duplicates
+
+Two deals are duplicates when both are open, and they have the same name and the same counterparty,
+ignoring case and outer spaces. `POST /deals` refuses one with 409 `duplicate`, and saves nothing. The
+message is `This deal is already open, as ID.`, with the other deal's id, or the oldest's if there are
+several. `PUT /deals/:deal` is refused in the same way if it would make the deal a duplicate of one
+that it wasn't a duplicate of before. The routes' other refusals come first.
+
+**A deal that you're barred from doesn't count,** since the refusal would tell you that it exists. So
+you can open a second copy of it, and colleagues who see both will have both in their reports.
+Resuming a deal can make a duplicate too. Those, and any that were stored before this check, can be
+worked on as usual.
 
 ### A briefing
 
@@ -114,6 +127,8 @@ the server's memory peaked at 750 MB. Trades take longest over the largest deals
 of them. A briefing with all 30 clauses in dispute took 2 s over the 20,000, or 3 s with the longest
 ids. One with 200 in dispute took 3 s over 100 of the largest deals.
 
+Opening a deal takes a few milliseconds with 20,000 stored, since open deals are indexed at each start.
+
 ## What's proved, and what isn't
 
 **Proved,** for calls that return, taking the store library's word for its tables.
@@ -135,6 +150,13 @@ Of every route that saves:
 - No clause or position is dropped, and every position in a saved draft is in the playbook.
 - The playbook never grows past 500 clauses.
 - Nobody changes a deal that they're barred from, or sets or lifts their own bar.
+- Nobody opens or corrects a deal so that it becomes a duplicate of one that they can see.
+
+Of duplicates:
+- The search finds just the open deals of that name and counterparty that the caller can see, in the
+  order of their ids.
+- A correction is refused, and changes nothing, exactly when the caller can't see the deal, or it
+  would become a duplicate of one that they can see and that it didn't duplicate before.
 
 Of the reports, which cover just the similar deals that the caller isn't barred from:
 - Outcomes and precedents count each such deal once, if it raised the clause or once stood at today's
@@ -154,14 +176,15 @@ Of bars (src/access.stet and src/privacy.stet):
 - If barring someone succeeds, as a deal is opened or later, they're barred from it, and no bar is
   lost. Lifting a bar removes just that one.
 - No reply or refusal of the nine GET routes that read deals depends on a deal that the caller is
-  barred from, or on whether it exists.
+  barred from, or on whether it exists. Nor does the search for duplicates.
 
 **Where the proofs stop.** The claims on replies are about the functions that the handlers call. That
 a handler passes on its real caller and inputs, and the JSON that it sends, are only tested. A new GET
 route isn't covered until it's added to src/privacy.stet. Nothing is proved about how long a reply
 takes, and a report does take longer when there are more barred deals. Two spellings of a
-counterparty match if the Unicode library says so. That saved positions are in the playbook, and so
-that `agreed_at` adds up, is proved for a data folder that started empty, and isn't checked on loading.
+name or a counterparty match if the Unicode library says so. That saved positions are in the playbook,
+and so that `agreed_at` adds up, is proved for a data folder that started empty, and isn't checked on
+loading.
 
 **Checked at every change,** and tested: only a partner changes the playbook, an existing deal's bars
 or a closed deal's status.
@@ -175,6 +198,10 @@ full; that a playbook with room takes a clause, and that a full one can be revis
 fit in memory; and that drafts survive races, crashes and a failing disk. Each deal's history and
 all four reports are compared whole against a plain model, with filters, bars, late clauses,
 withdrawals, resumed deals and a reordered playbook.
+
+For duplicates, these are only tested too: that an opening is never wrongly refused as one, and saves
+nothing when it is refused; that the message names the oldest; the order of refusals; and requests
+that race or are repeated. Openings and corrections are compared against the plain model.
 
 An admin issues invitation codes, so could sign in as a lawyer or partner, or invent one. Bars don't
 hold against an admin who does that, or anyone who can read the data folder.

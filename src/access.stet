@@ -87,7 +87,7 @@ pub fn State.open_copies(self, member: Str, details: Details) -> List<Text> {
 // ## Changing
 
 fn duplicate_of(id: Str) -> error.Error {
-  // The message is logged too, which is safe since the server made the id.
+  // The server made the id, so no text from outside can reach a log this way.
   error.conflict(error.any_text("This deal is already open, as {id}."), code: "duplicate")
 }
 
