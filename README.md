@@ -155,8 +155,8 @@ Of every route that saves:
 Of duplicates:
 - The search finds just the open deals of that name and counterparty that the caller can see, in the
   order of their ids.
-- A correction is refused, and changes nothing, exactly when the caller can't see the deal, or it
-  would become a duplicate of one that they can see and that it didn't duplicate before.
+- A correction with valid details is refused, and changes nothing, exactly when the caller can't see
+  the deal, or it would become a duplicate of one that they can see and that it didn't duplicate before.
 
 Of the reports, which cover just the similar deals that the caller isn't barred from:
 - Outcomes and precedents count each such deal once, if it raised the clause or once stood at today's
