@@ -149,19 +149,21 @@ Of every route that saves:
 - A deal is only signed when every clause of its last draft is settled.
 - No clause or position is dropped, and every position in a saved draft is in the playbook.
 - The playbook never grows past 500 clauses.
-- Nobody changes a deal that they're barred from, or sets or lifts their own bar.
+- Nobody changes the details, drafts or status of a deal that they're barred from, or sets or lifts
+  their own bar.
 - Nobody opens or corrects a deal so that it becomes a duplicate of one that they can see.
 
 Of duplicates:
-- The search finds just the open deals of that name and counterparty that the caller can see, in the
-  order of their ids.
-- A correction with valid details is refused, and changes nothing, exactly when the caller can't see
-  the deal, or it would become a duplicate of one that they can see and that it didn't duplicate before.
+- The check for duplicates finds every open deal of that name and counterparty that the caller can
+  see, and no other.
+- A correction with valid details is refused in just two cases: the caller can't see the deal, or it
+  would become a new duplicate of one that they can see. A refused correction changes nothing.
 
 Of the reports, which cover just the similar deals that the caller isn't barred from:
-- Outcomes and precedents count each such deal once, if it raised the clause or once stood at today's
-  two positions. `agreed_at`, `typical`, an opening's `held` and the rounds come from just the agreed
-  ones, and are right. In the outcomes report's `totals`, `agreed_at` adds up to `agreed`.
+- Outcomes count each such deal once, if it raised the clause. Precedents count each one once if it
+  ever stood at today's two positions, and leave out the deal that's being asked about.
+- In both, `agreed_at`, `typical`, an opening's `held` and the rounds come from just the agreed deals,
+  and are right. In the outcomes report's `totals`, `agreed_at` adds up to `agreed`.
 - Trades count each such deal once for each pair that it swapped, and `signed` counts the signed
   ones. The list is in order, and leaves out only what `clause` and `limit` rule out. Finding a deal's
   swaps is only tested.
@@ -173,35 +175,42 @@ Of the reports, which cover just the similar deals that the caller isn't barred 
   Finding and counting the chances, `extra`, and which offers are listed are only tested.
 
 Of bars (src/access.stet and src/privacy.stet):
-- If barring someone succeeds, as a deal is opened or later, they're barred from it, and no bar is
-  lost. Lifting a bar removes just that one.
+- If barring someone succeeds, as a deal is opened or later, they're barred from it, and the other
+  bars stay. Lifting a bar removes just that one.
 - No reply or refusal of the nine GET routes that read deals depends on a deal that the caller is
-  barred from, or on whether it exists. Nor does the search for duplicates.
+  barred from, or on whether it exists. Nor does the check for duplicates.
 
-**Where the proofs stop.** The claims on replies are about the functions that the handlers call. That
-a handler passes on its real caller and inputs, and the JSON that it sends, are only tested. A new GET
-route isn't covered until it's added to src/privacy.stet. Nothing is proved about how long a reply
-takes, and a report does take longer when there are more barred deals. Two spellings of a
-name or a counterparty match if the Unicode library says so. That saved positions are in the playbook,
-and so that `agreed_at` adds up, is proved for a data folder that started empty, and isn't checked on
-loading.
+**Where the proofs stop.**
+- The proofs about replies cover the functions that work them out. That a route passes on its real
+  caller and inputs, and the JSON that it sends, are only tested. A new GET route isn't covered until
+  it's added to src/privacy.stet.
+- Nothing is proved about time or memory. A request that's allowed can still be refused when the server
+  is full or busy. Lists and reports take longer when there are more barred deals.
+- Whether two names or counterparties match is left to the Unicode library. It doesn't match Turkish
+  capitals, as in `Yapı` and `YAPI`, or ignore invisible characters, so such a second copy gets through.
+- That saved positions are in the playbook, and so that `agreed_at` adds up, is proved for a data
+  folder that started empty. It isn't checked on loading.
 
-**Checked at every change,** and tested: only a partner changes the playbook, an existing deal's bars
-or a closed deal's status.
+**Checked at every change,** and tested: only a partner changes the playbook or a closed deal's status,
+and only a partner who can see an existing deal changes its bars.
 
-**Only tested:** which concessions make a swap, and the kind of each move, apart from when it's a
-reopening and that a concession gives ground; how a history is put together, the moves that are
-shown for a precedent, and an option's `move`; roles, sign-in and when an invitation code works;
-that a new deal leaves a partner unbarred; the `next` draft that's listed; that replies to writes
-don't reveal a barred deal, with the exception in NOTES.md; that a bar gets through when memory is
-full; that a playbook with room takes a clause, and that a full one can be revised and its trades
-fit in memory; and that drafts survive races, crashes and a failing disk. Each deal's history and
-all four reports are compared whole against a plain model, with filters, bars, late clauses,
-withdrawals, resumed deals and a reordered playbook.
+**Only tested:**
+- Moves: which concessions make a swap, how a history is put together, the moves that are shown for a
+  precedent, and an option's `move`. So is each move's kind, though it's proved which moves are
+  reopenings, and that a concession always gives ground.
+- Drafts: the `next` one that's listed, and that they survive races, crashes and a failing disk.
+- People: roles, sign-in, and when an invitation code works.
+- Bars: that a new deal leaves a partner unbarred, and that replies to writes don't reveal a barred
+  deal, with the exception in NOTES.md. That a bar gets through when memory is full is tested only on
+  a deal with no drafts, and it can fail on a very large one (see REVIEWS.md).
+- The playbook: that one with room takes a clause, and that a full one can be revised and its trades
+  fit in memory.
+- Duplicates: that an opening is never wrongly refused as one, and saves nothing when it is refused;
+  that the message names the oldest; the order of refusals; and requests that race or are repeated.
 
-For duplicates, these are only tested too: that an opening is never wrongly refused as one, and saves
-nothing when it is refused; that the message names the oldest; the order of refusals; and requests
-that race or are repeated. Openings and corrections are compared against the plain model.
+The tests compare each deal's history and all four reports, whole, against a plain model, with filters,
+bars, late clauses, withdrawals, resumed deals and a reordered playbook. They compare openings and
+corrections against it too.
 
 An admin issues invitation codes, so could sign in as a lawyer or partner, or invent one. Bars don't
 hold against an admin who does that, or anyone who can read the data folder.
