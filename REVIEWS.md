@@ -55,3 +55,54 @@ Each of these was seen. None is counted as a bug.
 Three gaps that the owner has already accepted are as described: an admin can reset a lawyer's password
 and sign in as them, a dismissal can leave a deal that nobody can resume, and `GET /clauses` gets 507
 for a full playbook of three-byte characters.
+
+## 2027-01-09, second review, of bd9a9c8
+
+One new bug, which needs two people with the same name. No wrong total and no lost draft was found.
+The code hasn't changed since the review above, whose bug wasn't tried again.
+
+### What was tried, on the built server
+- Data saved by the builds of 31959a8 and 7c201b4, opened by this one, rolled back, and opened again.
+- Writes whose bodies arrived after the sender was dismissed, demoted, barred or given a new code.
+- Inviting a name that's joined, invited, reset or dismissed, and other spellings of ids in a path.
+- Names with control characters, `ß`, a final sigma, or characters that grow when they're compared.
+- The data folder replaced or emptied while in use, a limit on file size, and a flipped bit in the journal.
+- A store full of ordinary deals at 256M, with and without keys, before and after a kill. Bars,
+  dismissals, sign-ins, withdrawals and all four reports worked.
+- 24 briefings at once over 20,000 deals of 60 clauses, beside writes and bars. The slowest took 17 s.
+- Paging while deals are opened, many readers of 200 deals of 100 drafts and 200 clauses, sixteen
+  lawyers posting under a 200 MB playbook, and README.md's example as it's written.
+
+### Bug: inviting a new lawyer can hand them a partner's account
+**Input.** `Alex Kim` is a partner who has joined, and has barred Lee from a deal. Alex loses their
+password, so an admin sends `POST /members/:member/invitation`. Before Alex uses that code, an admin
+invites a new hire of the same name, with `POST /members` `{"name": "Alex Kim"}`, and hands over the
+code that comes back. The new hire joins with it, and signs in.
+
+**The right answer** to `POST /members` is 409 `taken`, as it is before the reset. README.md says that
+this route "invites a lawyer", and gives another route for an existing member's code. By rule 5, a
+lawyer can't change the playbook or lift a bar. This isn't the accepted gap of an admin who chooses to
+sign in as someone else, since the admin here only asked for a new lawyer.
+
+**What it did.** It gave 201, added nobody, and returned a code for the partner's account. The only
+signs were the old `id` and `"role": "partner"` in that reply. The new hire read the outcomes, reordered
+a clause, and lifted Lee's bar, after which Lee could read the deal. The partner's own code got 403.
+The name `alex kim` did the same. Inviting the name of a partner who hasn't joined yet also returns a
+code for that partner's account.
+
+### For the owner to decide
+Each of these was seen. None is counted as a bug.
+1. **Abandoning a second copy doesn't take it out of the reports.** One signed negotiation and its
+   abandoned copy gave 2 deals, 1 agreed and 1 abandoned. Withdrawing all of the copy's drafts first
+   takes it out of the outcomes, though the trades' `deals` still counts it. README.md doesn't say so.
+2. **A `PUT` replaces everything, with no check for a change in between.** Correcting a deal's name
+   without `value` erased its value, which takes it out of every range of values. Reordering a clause
+   without `wording` erased the wording. A correction made from an earlier reading undid a colleague's.
+   Each got 200, and no route shows the old text or value.
+3. **Other late repeats with no key undo later work,** as `abandon` does above. A repeated `resume`
+   reopened a deal that had since been signed, so it stopped counting as agreed. A repeated lifting of
+   a bar removed the one that another partner had since set.
+4. **Lifting a bar gets 204 for a member who doesn't exist,** as when a name is given for an id. Setting
+   one gets 400 `unknown_member`.
+5. **Curly and straight apostrophes don't match.** `O’Neil`, as Word writes it, and `O'Neil` were both
+   opened with the same counterparty. That's likely to be commoner than the spellings above.
