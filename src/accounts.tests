@@ -1,4 +1,5 @@
-import server/scenarios { anonymous, day, wait }
+import tasks
+import server/scenarios { Reply, TestClient, anonymous, day, kill, start, wait }
 import ./firm { hire, put_clause, with_server }
 
 with scenarios
@@ -68,6 +69,52 @@ test "a dismissed admin can't get back in with a code that they issued" {
     expect anonymous().post("/join", form.finish()).status() == 403
     expect anonymous().post("/login", `{"name":"pat","password":"ada's choice"}`).status() == 401
     expect firm.join(root.post("/members/{pat.id}/invitation", "")).get("/members").status() == 200
+  })
+}
+
+fn invite_as(admin: TestClient, name: Str) -> Reply {
+  admin.post("/members", json.object().put("name", name).finish())
+}
+
+fn expect_taken(reply: Reply) {
+  expect reply.status() == 409 and reply.text_at("error") == "taken"
+  expect not reply.body.contains(`"code"`)
+}
+
+test "a partner's name is taken while they're waiting on a reset" {
+  with_server(() => {
+    root = firm.log_in("root")
+    alex = hire(root, "Alex Kim", "partner")
+    reset = root.post("/members/{alex.id}/invitation", "")
+    before = root.get("/members").body
+    for name in ["Alex Kim", "alex kim"] { expect_taken(invite_as(root, name)) }
+
+    expect root.get("/members").body == before
+    expect put_clause(firm.join(reset), "cap", ["1x"]).status() == 201
+  })
+}
+
+test "a name is taken once it's invited, even after a restart" {
+  with_server(() => {
+    root = firm.log_in("root")
+    first = invite_as(root, "Sam")
+    expect_taken(invite_as(root, "Sam"))
+
+    kill()
+    start([])
+    expect_taken(invite_as(root, "Sam"))
+    expect firm.join(first).get("/members").int_at("members.size") == 2
+  })
+}
+
+test "of twelve invitations at once for one name, one gets a code, which works" {
+  with_server(() => {
+    root = firm.log_in("root")
+    replies = simulate(only: [], () => tasks.map_index(12, _ => invite_as(root, "Ravi")))
+    invited = replies.filter(reply => reply.status() == 201)
+    expect invited.size == 1
+    for reply in replies.filter(reply => reply.status() != 201) { expect_taken(reply) }
+    expect firm.join(invited[0]).get("/members").int_at("members.size") == 2
   })
 }
 
