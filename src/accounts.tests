@@ -1,4 +1,5 @@
 import tasks
+import unicode
 import server/scenarios { Reply, TestClient, anonymous, day, kill, start, wait }
 import ./firm { hire, put_clause, with_server }
 
@@ -115,6 +116,59 @@ test "of twelve invitations at once for one name, one gets a code, which works" 
     expect invited.size == 1
     for reply in replies.filter(reply => reply.status() != 201) { expect_taken(reply) }
     expect firm.join(invited[0]).get("/members").int_at("members.size") == 2
+  })
+}
+
+type Stage = invited | expired | joined | reset
+type Spelling = same | lower | upper
+type Name = Int where 0 <= it <= 3
+
+const names: List<Text> = ["Alex Kim", "Zoë", "kim@example.com", "O'Neil"]
+
+data Account { stage: Stage, role: Role, is_dismissed: Bool }
+
+// One member holds a name. Then that name is invited, or else `other` is.
+test "an invitation adds a lawyer or is refused, and leaves every account as it was" (
+  account: Account,
+  held: Name,
+  other: Name?,
+  spelling: Spelling,
+) {
+  with_server(() => {
+    root = firm.log_in("root")
+    var code = invite_as(root, names[held])
+    id = code.text_at("id")
+    session = if account.stage is :joined | :reset { some(firm.join(code)) } else { none }
+    if account.stage is :reset { code = root.post("/members/{id}/invitation", "") }
+    if account.stage is :expired { wait(day * 8) }
+    expect firm.set_access(root, id, account.role.name, account.is_dismissed).status() == 200
+
+    before = root.get("/members")
+    name = names[other else held]
+    reply = invite_as(root, match spelling {
+      :same => name
+      :lower => unicode.lower(name)
+      :upper => unicode.upper(name)
+    })
+
+    after = root.get("/members")
+    if name == names[held] {
+      expect_taken(reply)
+      expect after.body == before.body
+    } else {
+      expect reply.text_at("id") != id and reply.text_at("role") == "lawyer"
+      expect after.int_at("members.size") == 3
+      expect after.json_at("members.1") == before.json_at("members.1")
+      _ = firm.join(reply)
+    }
+
+    // Whatever let the member in still does.
+    if account.is_dismissed { return }
+    match account.stage {
+      :invited | :reset => _ = firm.join(code)
+      :joined => expect session?.get("/members").status() == 200
+      :expired => _ = firm.join(root.post("/members/{id}/invitation", ""))
+    }
   })
 }
 
