@@ -32,6 +32,7 @@
 17. Opening or correcting a deal never makes a second copy of one that's already open, even when two
     lawyers try at the same moment. Because of rule 7, that leaves out deals that I'm barred from.
 18. A request that's refused as a duplicate saves nothing.
+19. Inviting a new member never opens or changes an existing member's account.
 
 ## Other rules
 The owner has decided these, and the exception to rule 7:

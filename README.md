@@ -35,8 +35,8 @@ Bodies are JSON, and an error is `{"error", "message"}`, often with a `field`. T
 
 | Route | Who | What it does |
 |-|-|-|
-| `POST /members` `{name}` | admin | Invites a lawyer, and returns a `code` to hand over |
-| `POST /members/:member/invitation` | admin | Clears a lost password, and returns a new `code` |
+| `POST /members` `{name}` | admin | Invites a lawyer, and returns a `code` to hand over. Any member's name, in any case, gets 409 `taken`, even if they're only invited, waiting on a reset or dismissed |
+| `POST /members/:member/invitation` | admin | Clears a lost password, and returns a new `code`. No other route gives an existing member one |
 | `PUT /members/:member` `{role, is_disabled}` | admin | Promotes, demotes or dismisses someone else |
 | `POST /join` `{code, password}` | anyone | Accepts an invitation |
 | `POST /login` `{name, password}` | anyone | Returns a bearer `token` |
@@ -199,7 +199,8 @@ and only a partner who can see an existing deal changes its bars.
   precedent, and an option's `move`. So is each move's kind, though it's proved which moves are
   reopenings, and that a concession always gives ground.
 - Drafts: the `next` one that's listed, and that they survive races, crashes and a failing disk.
-- People: roles, sign-in, and when an invitation code works.
+- People: roles, sign-in, when an invitation code works, and that inviting a new member leaves the
+  other accounts alone.
 - Bars: that a new deal leaves a partner unbarred, and that replies to writes don't reveal a barred
   deal, with the exception in NOTES.md. That a bar gets through when memory is full is tested only on
   a deal with no drafts, and it can fail on a very large one (see REVIEWS.md).

@@ -44,7 +44,11 @@ fn list(_: SignedIn<Text>) -> MemberList {
 data Invitation is Json { name: Text }
 
 fn invite(admin: Admin, request: Request, form: Invitation) -> Response {
-  database.write(request, admin, (state, tx) => issue_code(edit state, edit tx, admin, form.name))
+  database.write(request, admin, (state, tx) => {
+    // This refuses every name that's in use. A code would go to any member who has no password.
+    added = members.add_account(edit tx, form.name, members.no_password(), database)
+    issue_code(edit state, edit tx, admin, added.name)
+  })
 }
 
 // For someone who has lost their password, or whose code has expired.
