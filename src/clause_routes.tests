@@ -1,5 +1,6 @@
+import json
 import tasks
-import server/scenarios { TestClient, anonymous, kill, start }
+import server/scenarios { Reply, TestClient, anonymous, kill, start }
 import ./firm { hire, log_in, put_clause, with_server }
 
 with scenarios
@@ -15,6 +16,49 @@ test "a clause can be revised, but keeps its positions, even after a crash" {
     expect put_clause(root, "cap", ["1x", "2x"]).text_at("error") == "position_dropped"
     revised = put_clause(root, "cap", ["1x", "2x", "none"])
     expect revised.status() == 200 and revised.text_at("positions.1.id") == "2x"
+  })
+}
+
+data Sent is json.Json { id: Text, grade: Text = "acceptable", wording: Text? = none }
+
+fn send_cap(partner: TestClient, positions: List<Sent>) -> Reply {
+  partner.put(
+    "/clauses/cap",
+    json.object().put("title", "Cap").put("positions", positions).finish(),
+  )
+}
+
+fn wordings(clause: Reply) -> List<Text> {
+  json.parse(clause.body).at("positions").items().map(position => position.at("wording").text())
+}
+
+test "a revision keeps the wording that it leaves out, wherever a position moves" {
+  with_server(() => {
+    root = log_in("root")
+    saved = send_cap(root, [
+      Sent { id: "1x", grade: "preferred", wording: "One year" },
+      Sent { id: "2x", wording: "Two years" },
+      Sent { id: "3x", wording: "Three years" },
+    ])
+
+    expect saved.status() == 201
+
+    var positions: List<Sent> = [
+      Sent { id: "1x", grade: "preferred" },
+      Sent { id: "3x" },
+      Sent { id: "2x" },
+      Sent { id: "none", grade: "unacceptable" },
+    ]
+    reordered = send_cap(root, positions)
+    expect reordered.status() == 200 and root.get("/clauses/cap").body == reordered.body
+    expect wordings(reordered) == ["One year", "Three years", "Two years", ""]
+
+    positions[1].wording = ""
+    positions[2].wording = "24 months"
+    expect wordings(send_cap(root, positions)) == ["One year", "", "24 months", ""]
+    kill()
+    start([])
+    expect wordings(root.get("/clauses/cap")) == ["One year", "", "24 months", ""]
   })
 }
 

@@ -1,5 +1,5 @@
 import server/scenarios { anonymous, wait }
-import ./firm { hire, log_in, open_deal, with_server }
+import ./firm { details, hire, log_in, open_deal, post_draft, with_firm, with_server }
 
 with scenarios
 
@@ -14,6 +14,25 @@ test "a colleague can read a deal and correct its details" {
 
     _ = lee.put("/deals/{id}", `{"name":"Hosting","kind":"nda","counterparty":"Bolt"}`)
     expect root.get("/deals/{id}").text_at("counterparty") == "Bolt"
+  })
+}
+
+test "a correction keeps the value that it leaves out, and null clears it" {
+  with_firm(root => {
+    id = root.post("/deals", details("Hosting", "Acme", value: 500)).text_at("id")
+    expect post_draft(root, id, 1, "ours cap=a").status() == 201
+
+    (path, unvalued) = ("/deals/{id}", `{"name":"Support","kind":"saas","counterparty":"Acme"}`)
+    renamed = root.put(path, unvalued)
+    expect renamed.status() == 200 and renamed.json_at("value") == "500"
+    expect root.get("/clauses/cap/outcomes?min_value=500").int_at("totals.deals") == 1
+
+    expect root.put(path, details("Support", "Acme", value: 0)).json_at("value") == "0"
+    expect root.put(path, unvalued).json_at("value") == "0"
+
+    cleared = root.put(path, `{"name":"Support","kind":"saas","counterparty":"Acme","value":null}`)
+    expect cleared.json_at("value") == "null"
+    expect root.get("/clauses/cap/outcomes?min_value=0").int_at("totals.deals") == 0
   })
 }
 
