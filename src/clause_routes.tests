@@ -62,6 +62,35 @@ test "a revision keeps the wording that it leaves out, wherever a position moves
   })
 }
 
+type Pick = Int where 0 <= it <= 2
+
+// Puts a position first, adding it if it's new, and sends some of the positions' wordings.
+data Revision { first: Pick, wordings: [Pick?; 3] }
+type Revisions = List<Revision> where it.size <= 10
+
+const texts: List<Text> = ["", "One year", "Two years"]
+
+test "each position has the last wording that was sent for it" (revisions: Revisions) {
+  with_server(() => {
+    root = log_in("root")
+    var order = List<Pick>(), last_sent: [Pick; 3] = [0; 3]
+    for revision in revisions {
+      order.retain(position => position != revision.first)
+      order.insert(0, revision.first)
+      for position in order {
+        if revision.wordings[position] is some(pick) { last_sent[position] = pick }
+      }
+
+      reply = send_cap(root, order.map(position => {
+        Sent { id: "p{position}", wording: revision.wordings[position].map(pick => texts[pick]) }
+      }))
+
+      expect wordings(reply) == order.map(position => texts[last_sent[position]])
+      expect root.get("/clauses/cap").body == reply.body
+    }
+  })
+}
+
 test "a list that's empty or repeats a position is refused" {
   with_server(() => {
     root = log_in("root")

@@ -89,16 +89,13 @@ fn Firm.set_status(edit self, at: Int, action: Str, status: Str) {
   if is_allowed { matter.status = status }
 }
 
-fn Matter.describe(edit self, picks: [Pick; 3]) -> Text {
+fn Matter.describe(edit self, picks: [Pick; 3], sends_value: Bool = true) -> Text {
   @kind = kinds[picks[0]]
   @counterparty = counterparties[picks[1]]
+  form = json.object().put("name", @name).put("kind", @kind).put("counterparty", @counterparty)
+  if not sends_value { return form.finish() }
   @value = values[picks[2]]
-  json.object()
-    .put("name", @name)
-    .put("kind", @kind)
-    .put("counterparty", @counterparty)
-    .put("value", @value)
-    .finish()
+  form.put("value", @value).finish()
 }
 
 type Step =
@@ -108,7 +105,7 @@ type Step =
   | settle_and_sign
   | abandon
   | resume
-  | correct([Pick; 3])
+  | correct(picks: [Pick; 3], sends_value: Bool)
   | bar
   | lift
   | promote(clause: Pick, rank: Pick)  // moves the position after this rank to the top
@@ -128,8 +125,8 @@ fn Firm.apply(edit self, at: Int, step: Step) {
     }
     :abandon => @set_status(at, "abandon", "abandoned")
     :resume => @set_status(at, "resume", "open")
-    :correct(picks) => {
-      details = @matters[at].describe(picks)
+    :correct(picks, sends_value) => {
+      details = @matters[at].describe(picks, sends_value)
       expect @root.put("/deals/{id}", details).status() == 200
     }
     :bar => {
@@ -251,7 +248,7 @@ fn random_step(edit rng: random.Rng) -> Step {
     :abandon,
     :resume,
     :resume,
-    :correct([rng.below(3), rng.below(3), rng.below(3)]),
+    :correct([rng.below(3), rng.below(3), rng.below(3)], rng.below(2) == 0),
     :bar,
     :lift,
     :promote(rng.below(3), rng.below(3)),
