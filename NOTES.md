@@ -33,6 +33,7 @@
     lawyers try at the same moment. Because of rule 7, that leaves out deals that I'm barred from.
 18. A request that's refused as a duplicate saves nothing.
 19. Inviting a new member never opens or changes an existing member's account.
+20. A correction or a revision never changes a value or a wording that it leaves out.
 
 ## Other rules
 The owner has decided these, and the exception to rule 7:
@@ -76,6 +77,7 @@ The rest:
 - Nobody can bar themselves. A partner can set a bar even when the store has filled its memory.
 - A clause's id, a position's id and a deal's kind are 1 to 40 lower-case letters, digits or hyphens.
 - A clause's positions can be added to, reworded and reordered, but no position or clause is removed.
+- A `wording` of null gets 400, since only `""` clears one.
 - The limit on clauses never stops a revision. Data that already has more than 500 keeps them all,
   but takes no new one, and its trades may still fail with 507.
 - A post is refused as `closed`, then `not_next_draft`, then `other_version`, before its positions

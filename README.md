@@ -74,6 +74,15 @@ trade, say how many were `signed`.
 A swap is a turn and the very next, in which the two sides conceded on different clauses. Its
 `drafts` are the numbers of each turn's last draft, and its `round` is that of the later turn.
 
+### Corrections and revisions
+
+A deal that's corrected without `value` keeps it, and `"value": null` clears it. A position that's
+revised without `wording` keeps its own, wherever it moves in the list. `""` clears it, and a new
+position without one has `""`.
+
+**For a field that is sent, the last write wins.** Nothing checks whether a colleague has changed it
+since you read it, and no route shows what was there before.
+
 ### Duplicates
 
 Two deals are duplicates when both are open, and they have the same name and the same counterparty,

@@ -147,21 +147,32 @@ pub fn State.change_deal<E>(edit self, tx: Tx, id: Str, change: fn(edit Deal) fa
 }
 
 // Returns the corrected deal. It may stay a duplicate of those that it already duplicates.
-pub fn State.correct_deal(edit self, tx: Tx, id: Str, details: Details) -> Deal {
+pub fn State.correct_deal(edit self, tx: Tx, id: Str, correction: Correction) -> Deal {
   claim succeeds
     == ((old self).deal_for(tx.user_id, id) is some(was)
       and (was.status is not :open or every other: Text {
         other == id
           or (old self).deal_for(tx.user_id, other) is not some(rival)
-          or not rival.is_open_as(details)
+          or not rival.is_open_as(correction.applied_to(was.details))
           or rival.is_open_as(was.details)
       }))
 
-  claim if succeeds { @deals.row(id) is some(saved) and saved.details == details }
+  // What's sent is saved, and a value that's left out stays.
+  claim if succeeds {
+    (old @deals).row(id) is some(was)
+      and @deals.row(id) is some(saved)
+      and saved.details.name == correction.name
+      and saved.details.kind == correction.kind
+      and saved.details.counterparty == correction.counterparty
+      and saved.details.value
+        == if correction.value is some(sent) { sent } else { was.details.value }
+  }
+
   claim @deals.differs_only_at(old @deals, id) and identical(@bars, old @bars)
   claim if fails { identical(self, old self) }
 
   deal = @visible_deal(tx.user_id, id)
+  details = correction.applied_to(deal.details)
   if deal.status is :open
       and details.duplicate_key() != deal.details.duplicate_key()
       and @open_copies(tx.user_id, details).first() is some(other) {

@@ -3,7 +3,7 @@ import error
 import json { Json }
 import server/http { Request, Response, SignedIn }
 import server/verbs { Verbs }
-import ./playbook { Clause, ClauseId, Ranking, Title, max_clauses }
+import ./playbook { Clause, ClauseId, Ranking, Revision, max_clauses }
 import ./roles { Partner }
 import ./state { database }
 
@@ -31,12 +31,10 @@ fn show(_: SignedIn<Text>, clause: ClauseId) -> ClauseView {
   view(clause, error.found(database.state().clauses.get(clause)))
 }
 
-data ClauseForm is Json { title: Title, positions: Ranking }
-
-fn save(partner: Partner, request: Request, clause: ClauseId, form: ClauseForm) -> Response {
-  revised = Clause { title: form.title, positions: form.positions }
+fn save(partner: Partner, request: Request, clause: ClauseId, form: Revision) -> Response {
   database.write(request, partner.caller, (state, _) => {
     earlier = state.clauses.get(clause)
+    revised = form.applied_to(earlier?.positions else [])
     if earlier is some(current) and not revised.keeps_positions_of(current) {
       fail error.conflict("A revision has to keep every position.", code: "position_dropped")
     }

@@ -65,12 +65,12 @@ test "a revision keeps the wording that it leaves out, wherever a position moves
 type Pick = Int where 0 <= it <= 2
 
 // Puts a position first, adding it if it's new, and sends some of the positions' wordings.
-data Revision { first: Pick, wordings: [Pick?; 3] }
-type Revisions = List<Revision> where it.size <= 10
+data Edit { first: Pick, wordings: [Pick?; 3] }
+type Edits = List<Edit> where it.size <= 10
 
 const texts: List<Text> = ["", "One year", "Two years"]
 
-test "each position has the last wording that was sent for it" (revisions: Revisions) {
+test "each position has the last wording that was sent for it" (revisions: Edits) {
   with_server(() => {
     root = log_in("root")
     var order = List<Pick>(), last_sent: [Pick; 3] = [0; 3]
@@ -96,6 +96,18 @@ test "a list that's empty or repeats a position is refused" {
     root = log_in("root")
     expect put_clause(root, "cap", []).status() == 400
     expect put_clause(root, "cap", ["1x", "1x"]).text_at("field") == "positions"
+  })
+}
+
+test "a list that's out of order, or whose wording is null or too long, is refused" {
+  with_server(() => {
+    root = log_in("root")
+    unranked = send_cap(root, [Sent { id: "2x" }, Sent { id: "1x", grade: "preferred" }])
+    expect unranked.text_at("field") == "positions"
+
+    null = `{"title":"Cap","positions":[{"id":"1x","grade":"preferred","wording":null}]}`
+    expect root.put("/clauses/cap", null).status() == 400
+    expect send_cap(root, [Sent { id: "1x", wording: "a".repeat(2_001) }]).status() == 400
   })
 }
 

@@ -3,7 +3,7 @@ import format
 import json { Json }
 import server/http { Request, Response, SignedIn }
 import server/verbs { Verbs }
-import ./deals { Deal, Details, Status }
+import ./deals { Correction, Deal, Details, Status }
 import ./state { database, State }
 
 pub fn add_routes(edit router: http.Router<Text>) {
@@ -68,9 +68,9 @@ pub fn summary_of(state: State, viewer: SignedIn<Text>, deal: Str) -> Summary {
   summary(deal, state.deal(viewer, deal))
 }
 
-fn correct(caller: SignedIn<Text>, request: Request, deal: Str, details: Details) -> Response {
+fn correct(caller: SignedIn<Text>, request: Request, deal: Str, form: Correction) -> Response {
   database.write(request, caller, (state, tx) => {
-    corrected = state.correct_deal(tx, deal, details)
+    corrected = state.correct_deal(tx, deal, form)
     http.json_of(200, summary(deal, corrected))
   })
 }

@@ -18,6 +18,19 @@ pub fn Details.duplicate_key(self) -> (Text, Text) {
   (unicode.name_key(@name), unicode.name_key(@counterparty))
 }
 
+// Its value is none if it's left out, and `some(none)` if it's to be cleared.
+pub data Correction { name: Title, kind: Slug, counterparty: Title, value: Value?? = none }
+pub Correction is Json
+
+pub fn Correction.applied_to(self, earlier: Details) -> Details {
+  Details {
+    name: @name,
+    kind: @kind,
+    counterparty: @counterparty,
+    value: @value else earlier.value,
+  }
+}
+
 pub type Status = open | signed | abandoned
 
 pub type Deal {

@@ -1,4 +1,5 @@
 // The firm's playbook: for each clause, its positions from most preferred to least.
+import json { Json }
 
 // The trades report keeps a total for each pair of clauses, and those have to fit in one request.
 pub const max_clauses = 500
@@ -55,6 +56,42 @@ pub fn Clause.keeps_positions_of(self, earlier: Clause) -> Bool {
 
   ranks = @ranks()
   earlier.positions.all(position => ranks.has(position.id))
+}
+
+// A position as it's sent, which may leave out its wording.
+pub data SentPosition { id: PositionId, grade: Grade, wording: Wording? = none }
+pub SentPosition is Json { null_is_none = false }
+
+fn SentPosition.applied_to(self, earlier: [Position]) -> Position {
+  wording = @wording else earlier.first_where(position => position.id == @id)?.wording else ""
+  Position { id: @id, grade: @grade, wording }
+}
+
+pub type SentRanking = List<SentPosition>
+  where Ranking.of(it.map(sent => sent.applied_to([]))) is not none,
+    "must be 1 to 50 positions with different ids, in order from preferred to unacceptable"
+
+pub data Revision is Json { title: Title, positions: SentRanking }
+
+// `earlier` is the clause's positions so far, of which a new clause has none.
+pub fn Revision.applied_to(self, earlier: [Position]) -> Clause {
+  claim result.title == @title and result.positions.size == @positions.size
+
+  // What's sent is saved. Wording that's left out is the position's own, or "" for a new one.
+  claim every at, sent in @positions {
+    saved = result.positions[at]
+    saved.id == sent.id
+      and saved.grade == sent.grade
+      and if sent.wording is some(wording) {
+        saved.wording == wording
+      } else if earlier.any(was => was.id == sent.id) {
+        earlier.any(was => was.id == sent.id and was.wording == saved.wording)
+      } else {
+        saved.wording == ""
+      }
+  }
+
+  Clause { title: @title, positions: @positions.map(sent => sent.applied_to(earlier)) }
 }
 
 // Every clause's ranks, by its id. It leaves out their wording, which may not fit in one request.

@@ -6,7 +6,7 @@ import uuid
 import server/http { SignedIn }
 import server/saved_state { Tx }
 import server/store
-import ./deals { Deal, Details }
+import ./deals { Correction, Deal, Details }
 import ./drafts { Draft, latest_match, standing }
 import ./playbook { Clause, Playbook }
 import ./roles { Role }
