@@ -156,6 +156,17 @@ test "repeating an old write doesn't tell a lawyer that a new deal was barred to
   })
 }
 
+test "a bar that's repeated with its key doesn't come back once it's lifted" {
+  with_firm(root => {
+    lee = hire(root, "lee")
+    id = open_deal(root, "Hosting")
+    (keyed, path) = (root.with_header("idempotency-key", "k"), "/deals/{id}/bars/{lee.id}")
+    expect keyed.put(path, "").status() == 204 and root.delete(path).status() == 204
+    expect keyed.put(path, "").status() == 204
+    expect lee.client.get("/deals/{id}").status() == 200
+  })
+}
+
 test "two partners who bar each other at once don't both lose the deal" {
   with_firm(root => {
     partners = [hire(root, "pat", "partner"), hire(root, "sam", "partner")]
