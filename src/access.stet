@@ -9,10 +9,18 @@ fn State.is_barred(self, member: Str, deal: Str) -> Bool {
   @bars.has((deal, member))
 }
 
+// Unlike `visible_deal`, this doesn't copy the deal, which a full store may have no memory for.
+fn State.check_visible(self, member: Str, id: Str) {
+  claim succeeds == (@deals.has(id) and not @is_barred(member, id))
+
+  if @is_barred(member, id) or not @deals.has(id) { fail error.not_found() }
+}
+
 fn State.visible_deal(self, member: Str, id: Str) -> Deal {
   claim succeeds == (@deals.has(id) and not @is_barred(member, id))
 
-  error.found(if @is_barred(member, id) { none } else { @deals.get(id) })
+  @check_visible(member, id)
+  @deals.get(id) else panic("the deal was just found")
 }
 
 // ## Reading
@@ -54,7 +62,7 @@ pub fn State.visible_ids(self, viewer: SignedIn<Text>) -> List<Text> {
 
 // Each barred member's id, with their bar.
 pub fn State.bars_on(self, viewer: SignedIn<Text>, deal: Str) -> List<(Text, Bar)> {
-  _ = @deal(viewer, deal)
+  @check_visible(viewer.id, deal)
   @bar_rows(deal)
 }
 
@@ -186,7 +194,7 @@ pub fn State.add_bar(edit self, edit tx: Tx, deal: Str, member: Str) {
   claim if succeeds { @bars.row((deal, member)) is not none }
   claim @has_other_bars_of(old self, deal, member)
 
-  _ = @visible_deal(tx.user_id, deal)
+  @check_visible(tx.user_id, deal)
   tx.allow_when_full()  // A full store still serves reads, so a bar can't wait for room.
 
   // A repeat of one of their earlier writes would otherwise get its stored reply.
@@ -212,6 +220,6 @@ pub fn State.lift_bar(edit self, tx: Tx, deal: Str, member: Str) {
   claim if succeeds { @bars.row((deal, member)) is none }
   claim @has_other_bars_of(old self, deal, member)
 
-  _ = @visible_deal(tx.user_id, deal)
+  @check_visible(tx.user_id, deal)
   @bars.remove((deal, member))
 }
