@@ -4,6 +4,8 @@
 - Should a deal that I'm barred from stop me from opening a second copy of it? The ticket on
   duplicates says that there's never a second copy, but refusing me would reveal the deal, which
   rule 7 forbids. Rule 7 is kept, so I get my copy, and both count for those who can see both.
+- Is the store's reserve enough for rule 21? Bars take memory too, so the rule ends once that's used
+  up, as README.md describes. A larger one would mean refusing drafts sooner, so none was added.
 
 ## Rules that must always hold
 1. Each deal counts exactly once in a clause's totals, however many drafts it took.
@@ -34,6 +36,7 @@
 18. A request that's refused as a duplicate saves nothing.
 19. Inviting a new member never opens or changes an existing member's account.
 20. A correction or a revision never changes a value or a wording that it leaves out.
+21. A partner who's signed in can set a bar on any deal that they can see, however full the store is.
 
 ## Other rules
 The owner has decided these, and the exception to rule 7:
@@ -74,7 +77,9 @@ The rest:
   `own_bar` come before `no_partner`.
 - A demotion or a dismissal can still leave a deal with no partner, until someone who sees it is
   made one.
-- Nobody can bar themselves. A partner can set a bar even when the store has filled its memory.
+- Nobody can bar themselves.
+- A bar that had to be tried again for lack of room doesn't record its `idempotency-key`, so a late
+  repeat sets it again.
 - A clause's id, a position's id and a deal's kind are 1 to 40 lower-case letters, digits or hyphens.
 - A clause's positions can be added to, reworded and reordered, but no position or clause is removed.
 - A `wording` of null gets 400, since only `""` clears one.

@@ -138,6 +138,19 @@ ids. One with 200 in dispute took 3 s over 100 of the largest deals.
 
 Opening a deal takes a few milliseconds with 20,000 stored, since open deals are indexed at each start.
 
+### When the store is full
+
+Everything is kept in memory, whose limit is `STET_MEMORY`, or else the machine's or the container's.
+Once three quarters of that is in use, writes that add data get 507. Other requests can be refused
+too, with 500, 503 or 507, **including reports and signing in.** To get going again, restart the
+server with a higher limit, as in `STET_MEMORY=2G`. Nothing that was saved is lost. The log warns
+when half of the memory is used, which is the time to raise it.
+
+**A partner who's already signed in can still set a bar,** on a deal of any size. If other work is
+holding the memory that it needs, the request tries again for up to six seconds. Bars draw on a small
+reserve, which at 96M held about 11,000 of them, and which thousands of refused reads can use up too.
+Past that, or after a restart with less memory, a bar gets 507 as well. Raise the limit, and set it again.
+
 ## What's proved, and what isn't
 
 **Proved,** for calls that return, taking the store library's word for its tables.
@@ -211,8 +224,8 @@ and only a partner who can see an existing deal changes its bars.
 - People: roles, sign-in, when an invitation code works, and that inviting a new member leaves the
   other accounts alone.
 - Bars: that a new deal leaves a partner unbarred, and that replies to writes don't reveal a barred
-  deal, with the exception in NOTES.md. That a bar gets through when memory is full is tested only on
-  a deal with no drafts, and it can fail on a very large one (see REVIEWS.md).
+  deal, with the exception in NOTES.md. So is that a bar gets through when memory is full, on deals up
+  to the largest.
 - The playbook: that one with room takes a clause, and that a full one can be revised and its trades
   fit in memory.
 - Duplicates: that an opening is never wrongly refused as one, and saves nothing when it is refused;

@@ -1,5 +1,5 @@
 import tasks
-import server/scenarios { Reply, TestClient, kill, start }
+import server/scenarios { Reply, TestClient, kill, set_disk_fault, start, wait }
 import ./firm { hire, open_deal, post_draft, set_access, with_firm }
 import ./roles { Role }
 
@@ -153,6 +153,27 @@ test "repeating an old write doesn't tell a lawyer that a new deal was barred to
     form = json.object().put("name", "Merger").put("kind", "saas").put("counterparty", "Acme")
     expect root.post("/deals", form.put("barred", [lee.id]).finish()).status() == 201
     expect post_draft(keyed, id, 1, "ours cap=a").body == first.body
+  })
+}
+
+test "a bar waits a few seconds for room, and is refused if there's still none" {
+  with_firm(root => {
+    lee = hire(root, "lee")
+    id = open_deal(root, "Hosting")
+    path = "/deals/{id}/bars/{lee.id}"
+    set_disk_fault(:full)
+    expect root.put(path, "").status() == 507
+    expect lee.client.get("/deals/{id}").status() == 200
+
+    (status, _) = tasks.all(
+      () => root.put(path, "").status(),
+      () => {
+        wait(2s)
+        set_disk_fault(:ok)
+      },
+    )
+
+    expect status == 204 and lee.client.get("/deals/{id}").status() == 404
   })
 }
 
