@@ -55,6 +55,30 @@ test "names are compared whole, in any script" {
   })
 }
 
+test "names that look the same match, as duplicates and in a filter" {
+  with_firm(root => {
+    lease = root.post("/deals", details("Master lease", "O'Neil Ltd")).text_at("id")
+    expect post_draft(root, lease, 1, "ours cap=a").status() == 201
+    for counterparty in [
+      "O’Neil Ltd",
+      "o‘neil ltd",
+      "O'Neil  Ltd",
+      "O'Neil\u{a0}Ltd",
+      "O'Neil \u{200b} Ltd",
+      "\u{200b} O'Neil Ltd",
+    ] {
+      expect_duplicate(root.post("/deals", details("Master lease", counterparty)), lease)
+      outcomes = root.get("/clauses/cap/outcomes?counterparty={counterparty.percent_encode()}")
+      expect outcomes.int_at("totals.deals") == 1
+    }
+
+    expect_duplicate(root.post("/deals", details("Master  lease", "O'Neil Ltd")), lease)
+    for counterparty in ["ONeil Ltd", "O'NeilLtd"] {
+      expect root.post("/deals", details("Master lease", counterparty)).status() == 201
+    }
+  })
+}
+
 test "a deal that's been abandoned or signed can be opened again" {
   with_hosting((root, hosting) => {
     expect root.post("/deals/{hosting}/abandon", "").status() == 200

@@ -5,7 +5,7 @@ import server/saved_state
 import server/store
 import /src/deals { Deal, Details }
 import /src/drafts { Draft, Positions, Side }
-import /src/playbook { Clause, Playbook, Position, Slug }
+import /src/playbook { Clause, Playbook, Position, Slug, Title }
 
 pub type State {
   clauses: store.Table<Text, Clause> = store.Table(),
@@ -24,10 +24,16 @@ const database = saved_state.Database<State>.new()
 fn id(number: Int) -> Slug { Slug.of(number.zero_pad(3)) else panic("digits make a slug") }
 
 // The sides take turns, from ours, and each draft puts every clause at the next of `ranks`.
-pub data Batch { name: Text, deals: Size, ranks: List<Int>, is_signed: Bool = false }
+pub data Batch {
+  name: Text,
+  deals: Size,
+  ranks: List<Int>,
+  is_signed: Bool = false,
+  counterparty: Title = "Acme",
+}
 
 fn Batch.deal(self, playbook: Playbook) -> Deal {
-  var deal = Deal(Details { name: "Made up", kind: "saas", counterparty: "Acme" })
+  var deal = Deal(Details { name: "Made up", kind: "saas", counterparty: @counterparty })
   for at, rank in @ranks {
     side: Side = if at % 2 == 0 { :ours } else { :theirs }
     stated = Map.of_pairs(List.filled_by(playbook.size, clause => (id(clause), id(rank))))
