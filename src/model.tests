@@ -20,6 +20,18 @@ pub data Matter {
 // Each clause's positions, best first.
 pub type Rankings = Map<Text, List<Text>>
 
+// It knows the case of ASCII letters, and just the odd characters that the tests use.
+fn plain(name: Str) -> Text {
+  var text = name.lower_ascii()
+  for invisible in ["\u{ad}", "\u{200b}", "\u{feff}"] { text = text.replace(invisible, "") }
+  for quote in ["‘", "’"] { text = text.replace(quote, "'") }
+  for space in ["\t", "\u{a0}", "\u{3000}"] { text = text.replace(space, " ") }
+  while text.contains("  ") { text = text.replace("  ", " ") }
+  text.trim()
+}
+
+pub fn is_alike(a: Str, b: Str) -> Bool { plain(a) == plain(b) }
+
 // ## One deal
 
 pub fn last_word(papers: [Paper], side: Str, clause: Str) -> Text? {
@@ -165,7 +177,7 @@ pub data Filter is Json {
 
 fn Filter.passes(self, matter: Matter) -> Bool {
   (@kind is none or @kind == matter.kind)
-    and (@counterparty is not some(name) or name.lower_ascii() == matter.counterparty.lower_ascii())
+    and (@counterparty is not some(name) or is_alike(name, matter.counterparty))
     and (@min_value is not some(least) or (matter.value is some(value) and value >= least))
     and (@max_value is not some(most) or (matter.value is some(value) and value <= most))
 }
@@ -333,8 +345,6 @@ pub fn trades(
 }
 
 // ## Duplicates
-
-fn is_alike(a: Str, b: Str) -> Bool { a.trim().lower_ascii() == b.trim().lower_ascii() }
 
 fn Matter.duplicates(self, other: Matter) -> Bool {
   @id != other.id

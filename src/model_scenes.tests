@@ -10,13 +10,13 @@ type Pick = Int where 0 <= it <= 2
 
 const position_ids: List<Text> = ["a", "b", "c"]
 const kinds: List<Text> = ["saas", "saas", "nda"]
-const counterparties: List<Text> = ["Acme", "ACME", "Bolt"]
+const counterparties: List<Text> = ["O'Neil Ltd", "O’NEIL \u{200b} LTD", "Bolt"]
 const values: List<Int?> = [none, 100, 200]
 
 const filters: List<Filter> = [
   Filter {},
   Filter { kind: "nda" },
-  Filter { counterparty: "acme" },
+  Filter { counterparty: "o‘neil\u{a0}ltd" },
   Filter { min_value: 200 },
   Filter { max_value: 100 },
   Filter { kind: "saas", counterparty: "Bolt", min_value: 100, max_value: 200 },
@@ -168,7 +168,7 @@ fn Firm.play(edit self, story: Story) {
 }
 
 fn query_of(filter: Filter) -> Text {
-  "kind={filter.kind else ""}&counterparty={filter.counterparty else ""}"
+  "kind={filter.kind else ""}&counterparty={(filter.counterparty else "").percent_encode()}"
     + (if filter.min_value is some(value) { "&min_value={value}" } else { "" })
     + (if filter.max_value is some(value) { "&max_value={value}" } else { "" })
 }
@@ -269,7 +269,7 @@ test "the reports agree with the model over 200 deals" with scenarios {
 
 // ## Duplicates
 
-const names: List<Text> = ["Hosting", " HOSTING ", "Support"]
+const names: List<Text> = ["Web hosting", " WEB  HOST\u{ad}ING ", "Support"]
 
 data Naming { is_by_pat: Bool, name: Pick, counterparty: Pick }
 
