@@ -92,8 +92,8 @@ The rest:
 - A deal that never raised a clause isn't in that clause's totals.
 - A deal can be signed at a position that's graded unacceptable.
 - Deals aren't deleted, and a closed deal's details can still be corrected.
-- Counterparties, and deals' names, are compared ignoring case and outer spaces. A deal with no value
-  is outside every range of values.
+- A deal with no value is outside every range of values.
+- Members' names are compared ignoring case, and not by the rule for deals' names.
 - `duplicate` comes after the route's other refusals. It names the oldest duplicate that I'm not
   barred from, which is the one that `GET /deals` lists last. It has nothing to save, so it's given
   even when the store is full.

@@ -83,18 +83,29 @@ position without one has `""`.
 **For a field that is sent, the last write wins.** Nothing checks whether a colleague has changed it
 since you read it, and no route shows what was there before.
 
+### Names that match
+
+Deals' names and counterparties are stored and shown as typed. For duplicates, and in every report's
+`counterparty` filter, they're compared by one rule:
+- The invisible characters that Unicode calls default ignorable are dropped, such as a zero-width space.
+- `‘` and `’` count as `'`, and any run of white space as one space.
+- Case and outer spaces are ignored.
+
+**Different dashes and Turkish capitals don't match,** as in `Rolls-Royce` and `Rolls–Royce`, or `Yapı`
+and `YAPI`. So such a second copy gets through, and a filter misses the other spelling.
+
 ### Duplicates
 
-Two deals are duplicates when both are open, and they have the same name and the same counterparty,
-ignoring case and outer spaces. `POST /deals` refuses one with 409 `duplicate`, and saves nothing. The
+Two deals are duplicates when both are open, and both their names and their counterparties match.
+`POST /deals` refuses one with 409 `duplicate`, and saves nothing. The
 message is `This deal is already open, as ID.`, with the other deal's id, or the oldest's if there are
 several. `PUT /deals/:deal` is refused in the same way if it would make the deal a duplicate of one
 that it wasn't a duplicate of before. The routes' other refusals come first.
 
 **A deal that you're barred from doesn't count,** since the refusal would tell you that it exists. So
 you can open a second copy of it, and colleagues who see both will have both in their reports.
-Resuming a deal can make a duplicate too. Those, and any that were stored before this check, can be
-worked on as usual.
+Resuming a deal can make a duplicate too. Those, and any that were stored by a build that didn't match
+them, can be worked on as usual.
 
 ### A briefing
 
@@ -208,8 +219,8 @@ Of bars (src/access.stet and src/privacy.stet):
   it's added to src/privacy.stet.
 - Nothing is proved about time or memory. A request that's allowed can still be refused when the server
   is full or busy. Lists and reports take longer when there are more barred deals.
-- Whether two names or counterparties match is left to the Unicode library. It doesn't match Turkish
-  capitals, as in `Yapı` and `YAPI`, or ignore invisible characters, so such a second copy gets through.
+- It's proved that duplicates and filters compare names by the same rule, in src/names.stet. Which
+  spellings that rule matches is only tested.
 - That saved positions are in the playbook, and so that `agreed_at` adds up, is proved for a data
   folder that started empty. It isn't checked on loading.
 

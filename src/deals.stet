@@ -1,8 +1,8 @@
 // One negotiation: its drafts, whether it has ended, and its outcome on each clause.
 import json { Json }
-import unicode
 import server/store
 import ./drafts { Draft, latest, latest_match, standing }
+import ./names
 import ./playbook { Playbook, Slug, Title }
 
 const max_drafts = 200
@@ -14,9 +14,7 @@ pub data Details { name: Title, kind: Slug, counterparty: Title, value: Value? =
 pub Details is Json
 
 // Two open deals are duplicates if they have the same key.
-pub fn Details.duplicate_key(self) -> (Text, Text) {
-  (unicode.name_key(@name), unicode.name_key(@counterparty))
-}
+pub fn Details.duplicate_key(self) -> (Text, Text) { (names.key(@name), names.key(@counterparty)) }
 
 // Its value is none if it's left out, and `some(none)` if it's to be cleared.
 pub data Correction { name: Title, kind: Slug, counterparty: Title, value: Value?? = none }
@@ -79,8 +77,8 @@ pub fn Deal.new(details: Details) -> Deal { Deal { details } }
 // Whether another open deal with these details would be a duplicate of this one.
 pub spec fn Deal.is_open_as(self, details: Details) -> Bool {
   @status is :open
-    and unicode.name_key(@details.name) == unicode.name_key(details.name)
-    and unicode.name_key(@details.counterparty) == unicode.name_key(details.counterparty)
+    and names.key(@details.name) == names.key(details.name)
+    and names.key(@details.counterparty) == names.key(details.counterparty)
 }
 
 // Tells a draft from the withdrawn ones that had its number.

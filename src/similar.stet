@@ -1,8 +1,8 @@
 // Which deals a report covers.
 import json { Json }
-import unicode
 import server/http
 import ./deals { Details, Value }
+import ./names
 import ./playbook { Slug, Title }
 
 // A deal is similar if it passes each filter that's given. Reports repeat these, so that a caller
@@ -21,13 +21,12 @@ pub fn Similar.includes(self, deal: Details) -> Bool {
   // The reports' claims call this too, so only this claim would notice a mistake in it.
   claim result
     == ((@kind is none or @kind == deal.kind)
-      and (@counterparty is not some(name)
-        or unicode.name_key(name) == unicode.name_key(deal.counterparty))
+      and (@counterparty is not some(name) or names.key(name) == names.key(deal.counterparty))
       and (@min_value is not some(least) or (deal.value is some(value) and value >= least))
       and (@max_value is not some(most) or (deal.value is some(value) and value <= most)))
 
   if @kind is some(kind) and deal.kind != kind { return false }
-  if @counterparty is some(name) and unicode.name_key(name) != unicode.name_key(deal.counterparty) {
+  if @counterparty is some(name) and names.key(name) != names.key(deal.counterparty) {
     return false
   }
 
