@@ -163,8 +163,27 @@ test "an opening's other refusals come first" {
         == code
     }
 
-    expect_duplicate(lee.client.post("/deals", form.put("barred", [kim.id]).finish()), hosting)
+    refused = lee.client.post("/deals", form.put("barred", [kim.id]).finish())
+    expect_duplicate(refused, hosting, had_bars: true)
     expect root.get("/deals/{hosting}/bars").int_at("bars.size") == 0
+  })
+}
+
+test "a refused opening says that its bars weren't set, whoever asks and whoever is barred" {
+  with_firm(root => {
+    (pat, lee, kim) = (hire(root, "pat", "partner"), hire(root, "lee"), hire(root, "kim"))
+    support = open_deal(root, "Support")
+    form = json.object().put("name", "Support").put("kind", "saas").put("counterparty", "Acme")
+    barring = form.put("barred", [kim.id]).finish()
+    for asker in [lee, pat] {
+      expect_duplicate(asker.client.post("/deals", barring), support, had_bars: true)
+    }
+
+    expect kim.client.get("/deals/{support}").status() == 200
+
+    expect pat.client.put("/deals/{support}/bars/{kim.id}", "").status() == 204
+    expect_duplicate(lee.client.post("/deals", barring), support, had_bars: true)
+    expect_duplicate(lee.client.post("/deals", form.put("barred", List<Text>()).finish()), support)
   })
 }
 

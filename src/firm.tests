@@ -65,12 +65,13 @@ pub fn details(name: Str, counterparty: Str, kind: Str = "saas", value: Int? = n
     .finish()
 }
 
-pub fn expect_duplicate(reply: Reply, original: Str) {
+pub fn expect_duplicate(reply: Reply, original: Str, had_bars: Bool = false) {
+  advice = if had_bars { " No bars were set, so ask a partner to set them." } else { "" }
   expect reply.status() == 409
   expect reply.body
     == json.object()
       .put("error", "duplicate")
-      .put("message", "This deal is already open, as {original}.")
+      .put("message", "This deal is already open, as {original}.{advice}")
       .finish()
 }
 
