@@ -271,10 +271,11 @@ test "the reports agree with the model over 200 deals" with scenarios {
 
 const names: List<Text> = ["Web hosting", " WEB  HOST\u{ad}ING ", "Support"]
 
-data Naming { is_by_pat: Bool, name: Pick, counterparty: Pick }
+// Only an opening can bar Kim.
+data Naming { is_by_pat: Bool, name: Pick, counterparty: Pick, bars_kim: Bool = false }
 
 // Opens a deal, or corrects the one at `at`.
-fn Firm.save(edit self, at: Int?, naming: Naming) {
+fn Firm.save(edit self, at: Int?, naming: Naming, kim: Person) {
   client = if naming.is_by_pat { copy @pat.client } else { copy @root }
   seen = @matters.filter(one => not (naming.is_by_pat and @barred.has(one.id)))
   was = at.map(index => copy @matters[index])
@@ -283,17 +284,22 @@ fn Firm.save(edit self, at: Int?, naming: Naming) {
 
   wait(1ms)  // so that it's plain which deal is newer
   (method, path) = if was is none { ("POST", "/deals") } else { ("PUT", "/deals/{wanted.id}") }
-  reply = client.call(method, path, firm.details(name, counterparty))
+  has_bars = was is none and naming.bars_kim
+  var form = json.object().put("name", name).put("kind", "saas").put("counterparty", counterparty)
+  if has_bars { form = form.put("barred", [kim.id]) }
+  reply = client.call(method, path, form.finish())
 
   if naming.is_by_pat and @barred.has(wanted.id) {
     expect reply.status() == 404
   } else if model.duplicated(seen, was, wanted) is some(original) {
-    expect_duplicate(reply, original)
+    expect_duplicate(reply, original, has_bars)
   } else if at is some(index) {
     expect reply.status() == 200
     @matters[index] = wanted
   } else {
     expect reply.status() == 201
+    expect kim.client.get("/deals/{reply.text_at("id")}").status()
+      == if has_bars { 404 } else { 200 }
     @matters.push(Matter { ..wanted, id: reply.text_at("id") })
   }
 }
@@ -304,12 +310,13 @@ type NamingStep = open(Naming) | correct(Naming) | sign | abandon | resume | bar
 fn compare_duplicates(steps: [(u8, NamingStep)]) {
   with_firm(root => {
     var both = Firm { root, pat: hire(root, "pat", "partner") }
-    both.save(none, Naming { is_by_pat: false, name: 0, counterparty: 0 })
+    kim = hire(root, "kim")
+    both.save(none, Naming { is_by_pat: false, name: 0, counterparty: 0 }, kim)
     for (number, step) in steps {
       at = Int(number) % both.matters.size
       match step {
-        :open(naming) => both.save(none, naming)
-        :correct(naming) => both.save(at, naming)
+        :open(naming) => both.save(none, naming, kim)
+        :correct(naming) => both.save(at, naming, kim)
         :sign => both.apply(at, :settle_and_sign)
         :abandon => both.apply(at, :abandon)
         :resume => both.apply(at, :resume)
@@ -336,7 +343,13 @@ test "duplicates are refused just as the model says over 600 steps" with scenari
   set_time_limit(5m)
   var rng = random.new(1)
   compare_duplicates(List.filled_by(600, _ => {
-    naming = Naming { is_by_pat: rng.below(2) == 0, name: rng.below(3), counterparty: rng.below(3) }
+    naming = Naming {
+      is_by_pat: rng.below(2) == 0,
+      name: rng.below(3),
+      counterparty: rng.below(3),
+      bars_kim: rng.below(2) == 0,
+    }
+
     steps: List<NamingStep> = [
       :open(naming),
       :open(naming),
