@@ -97,10 +97,13 @@ and `YAPI`. So such a second copy gets through, and a filter misses the other sp
 ### Duplicates
 
 Two deals are duplicates when both are open, and both their names and their counterparties match.
-`POST /deals` refuses one with 409 `duplicate`, and saves nothing. The
-message is `This deal is already open, as ID.`, with the other deal's id, or the oldest's if there are
-several. `PUT /deals/:deal` is refused in the same way if it would make the deal a duplicate of one
-that it wasn't a duplicate of before. The routes' other refusals come first.
+`POST /deals` refuses one with 409 `duplicate`, and saves nothing. The message is
+`This deal is already open, as ID.`, with the other deal's id, or the oldest's if there are several.
+If the request's `barred` isn't empty, it goes on, `No bars were set, so ask a partner to set them.`,
+whoever asks and whatever bars that deal has.
+
+`PUT /deals/:deal` is refused in the same way if it would make the deal a duplicate of one that it
+wasn't a duplicate of before. The routes' other refusals come first.
 
 **A deal that you're barred from doesn't count,** since the refusal would tell you that it exists. So
 you can open a second copy of it, and colleagues who see both will have both in their reports.
@@ -240,7 +243,8 @@ and only a partner who can see an existing deal changes its bars.
 - The playbook: that one with room takes a clause, and that a full one can be revised and its trades
   fit in memory.
 - Duplicates: that an opening is never wrongly refused as one, and saves nothing when it is refused;
-  that the message names the oldest; the order of refusals; and requests that race or are repeated.
+  that the message names the oldest, and says when bars weren't set; the order of refusals; and
+  requests that race or are repeated.
 
 The tests compare each deal's history and all four reports, whole, against a plain model, with filters,
 bars, late clauses, withdrawals, resumed deals and a reordered playbook. They compare openings and

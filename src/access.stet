@@ -94,9 +94,16 @@ pub fn State.open_copies(self, member: Str, details: Details) -> List<Text> {
 
 // ## Changing
 
-fn duplicate_of(id: Str) -> error.Error {
+fn duplicate_of(id: Str, had_bars: Bool = false) -> error.Error {
+  // A lawyer can't list that deal's bars, so might suppose that theirs had been set.
+  message: LogLine = if had_bars {
+    "This deal is already open, as {id}. No bars were set, so ask a partner to set them."
+  } else {
+    "This deal is already open, as {id}."
+  }
+
   // The server made the id, so no text from outside can reach a log this way.
-  error.conflict(error.any_text("This deal is already open, as {id}."), code: "duplicate")
+  error.conflict(error.any_text(message), code: "duplicate")
 }
 
 // Whether every bar is as it was, apart from this member's on this deal.
@@ -135,7 +142,7 @@ pub fn State.add_deal(edit self, tx: Tx, details: Details, barred: [Text]) -> Te
   }
 
   // The other refusals come first.
-  if original is some(other) { fail duplicate_of(other) }
+  if original is some(other) { fail duplicate_of(other, had_bars: not barred.is_empty()) }
 
   id
 }
