@@ -1,9 +1,6 @@
 # Notes
 
 ## Open questions
-- Should a deal that I'm barred from stop me from opening a second copy of it? The ticket on
-  duplicates says that there's never a second copy, but refusing me would reveal the deal, which
-  rule 7 forbids. Rule 7 is kept, so I get my copy, and both count for those who can see both.
 - Is the store's reserve enough for rule 21? Bars take memory too, so the rule ends once that's used
   up, as README.md describes. A larger one would mean refusing drafts sooner, so none was added.
 
@@ -65,6 +62,8 @@ The owner has decided these, and the exception to rule 7:
   in as them. Such an account also outlasts that admin's dismissal.
 - Two deals are duplicates when both are open, with the same name and the same counterparty. Resuming
   a deal may make a duplicate, and those that are already stored can be worked on as usual.
+- A deal that I'm barred from never counts as a duplicate. So I can open a second copy of it, and both
+  count for those who can see both.
 
 The rest:
 - Every member sees and may work on every deal that they aren't barred from. A bar binds partners
