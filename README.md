@@ -195,6 +195,12 @@ Of duplicates:
 - A correction with valid details is refused in just two cases: the caller can't see the deal, or it
   would become a new duplicate of one that they can see. A refused correction changes nothing.
 
+Of corrections and revisions, once the request has been read:
+- A correction saves the details that it sends, and keeps the deal's value if it sends none.
+- The clause that a revision makes has the positions and wording that it sends. A position with no
+  wording has its earlier one, or `""` if it's new. That the route starts from the stored clause, and
+  that a missing field is told from null or `""`, are only tested.
+
 Of the reports, which cover just the similar deals that the caller isn't barred from:
 - Outcomes count each such deal once, if it raised the clause. Precedents count each one once if it
   ever stood at today's two positions, and leave out the deal that's being asked about.

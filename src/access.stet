@@ -176,6 +176,7 @@ pub fn State.correct_deal(edit self, tx: Tx, id: Str, correction: Correction) ->
   claim if succeeds {
     (old @deals).row(id) is some(was)
       and @deals.row(id) is some(saved)
+      and saved.status == was.status
       and saved.details.name == correction.name
       and saved.details.kind == correction.kind
       and saved.details.counterparty == correction.counterparty
