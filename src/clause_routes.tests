@@ -62,6 +62,21 @@ test "a revision keeps the wording that it leaves out, wherever a position moves
   })
 }
 
+test "two partners who each reword a position at once both have their wording saved" {
+  with_server(() => {
+    root = log_in("root")
+    partners = [root, hire(root, "pat", "partner").client]
+    _ = send_cap(root, [Sent { id: "1x", wording: "Old" }, Sent { id: "2x", wording: "Old" }])
+    _ = simulate(only: [], () => tasks.map_index(2, i => {
+      var positions: List<Sent> = [Sent { id: "1x" }, Sent { id: "2x" }]
+      positions[i].wording = "New {i}"
+      send_cap(partners[i], positions)
+    }))
+
+    expect wordings(root.get("/clauses/cap")) == ["New 0", "New 1"]
+  })
+}
+
 type Pick = Int where 0 <= it <= 2
 
 // Puts a position first, adding it if it's new, and sends some of the positions' wordings.

@@ -1,3 +1,4 @@
+import tasks
 import server/scenarios { anonymous, wait }
 import ./firm { details, hire, log_in, open_deal, post_draft, with_firm, with_server }
 
@@ -33,6 +34,18 @@ test "a correction keeps the value that it leaves out, and null clears it" {
     cleared = root.put(path, `{"name":"Support","kind":"saas","counterparty":"Acme","value":null}`)
     expect cleared.json_at("value") == "null"
     expect root.get("/clauses/cap/outcomes?min_value=0").int_at("totals.deals") == 0
+  })
+}
+
+test "a correction with no value doesn't undo one that sets it at the same moment" {
+  with_firm(root => {
+    (lawyers, id) = ([root, hire(root, "lee").client], open_deal(root, "Hosting"))
+    forms = [details("Hosting", "Acme", value: 7), `{"name":"A","kind":"nda","counterparty":"B"}`]
+    statuses = simulate(only: [], () => {
+      tasks.map_index(2, i => lawyers[i].put("/deals/{id}", forms[i]).status())
+    })
+
+    expect statuses == [200, 200] and root.get("/deals/{id}").int_at("value") == 7
   })
 }
 
