@@ -71,7 +71,9 @@ pub fn Firm.fill_store(self) {
       details = built.details(built.unused_name())
       status = status_of(@lee, "/deals", web.Request { method: "POST", body: :json(details) })
       if status == 507 { return }
-      if status != 201 { fail failure }
+
+      // An opening gets 500 if it has to help rewrite the journal just as the store fills.
+      if status is not 201 | 500 { fail failure }
     }
   }
 
