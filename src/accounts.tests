@@ -167,7 +167,11 @@ test "an invitation adds a lawyer or is refused, and leaves every account as it 
     match account.stage {
       :invited | :reset => _ = firm.join(code)
       :joined => expect session?.get("/members").status() == 200
-      :expired => _ = firm.join(root.post("/members/{id}/invitation", ""))
+      :expired => {
+        // An admin only gets a new code once they've been demoted.
+        if account.role is :admin { _ = firm.set_access(root, id, "partner") }
+        _ = firm.join(root.post("/members/{id}/invitation", ""))
+      }
     }
   })
 }
