@@ -1,7 +1,7 @@
 import tasks
 import unicode
 import server/scenarios { Reply, TestClient, anonymous, day, kill, start, wait }
-import ./firm { hire, put_clause, with_server }
+import ./firm { Team, hire, put_clause, with_server, with_team }
 
 with scenarios
 
@@ -246,5 +246,40 @@ test "changing a password takes the old one" {
     right = root.put("/me/password", `{"old_password":"root password","password":"a new password"}`)
     expect right.status() == 200
     expect anonymous().post("/login", `{"name":"root","password":"a new password"}`).status() == 200
+  })
+}
+
+test "logging out ends just that session, even after a restart" {
+  with_team(_ => {
+    (first, second) = (firm.log_in("lee"), firm.log_in("lee"))
+    expect first.post("/logout", "").status() == 204
+    expect first.get("/members").status() == 401 and second.get("/members").status() == 200
+
+    kill()
+    start([])
+    expect first.get("/members").status() == 401 and second.get("/members").status() == 200
+  })
+}
+
+test "an admin gets no new code until they're demoted" {
+  with_team(team => {
+    ada = hire(team.root, "ada", "admin")
+    path = "/members/{ada.id}/invitation"
+    expect team.root.post(path, "").status() == 403
+    expect ada.client.get("/members").status() == 200
+
+    expect firm.set_access(team.root, ada.id, "partner").status() == 200
+    expect team.root.post(path, "").status() == 201
+  })
+}
+
+test "a dismissed member gets no new code, and has their password when they're restored" {
+  with_team(team => {
+    Team { root, kim, .. } = team
+    expect firm.set_access(root, kim.id, "lawyer", is_disabled: true).status() == 200
+    expect root.post("/members/{kim.id}/invitation", "").status() == 409
+
+    expect firm.set_access(root, kim.id, "lawyer").status() == 200
+    expect firm.log_in("kim").get("/members").status() == 200
   })
 }

@@ -1,6 +1,6 @@
 import tasks
 import server/scenarios { Reply, TestClient, kill, set_disk_fault, start, wait }
-import ./firm { hire, open_deal, post_draft, set_access, with_firm }
+import ./firm { Team, hire, open_deal, post_draft, set_access, with_firm, with_team }
 import ./roles { Role }
 
 with scenarios
@@ -197,5 +197,46 @@ test "two partners who bar each other at once don't both lose the deal" {
     }))
 
     expect statuses.sorted() == [204, 404]
+  })
+}
+
+test "setting a bar again leaves it as it was" {
+  with_team(team => {
+    Team { root, pat, kim, .. } = team
+    bars = "/deals/{open_deal(root, "Hosting")}/bars"
+    expect pat.client.put("{bars}/{kim.id}", "").status() == 204
+    first = root.get(bars)
+    expect first.int_at("bars.size") == 1
+    expect first.text_at("bars.0.member") == kim.id and first.text_at("bars.0.set_by") == pat.id
+
+    wait(1s)
+    expect root.put("{bars}/{kim.id}", "").status() == 204
+    expect root.get(bars).body == first.body
+  })
+}
+
+test "a name in place of an id lifts no bar, and only setting one says so" {
+  with_team(team => {
+    Team { root, pat, kim, .. } = team
+    id = open_deal(root, "Hosting")
+    expect pat.client.put("/deals/{id}/bars/{kim.id}", "").status() == 204
+    expect pat.client.delete("/deals/{id}/bars/kim").status() == 204
+    expect kim.client.get("/deals/{id}").status() == 404
+
+    refused = pat.client.put("/deals/{id}/bars/kim", "")
+    expect refused.status() == 400 and refused.text_at("error") == "unknown_member"
+  })
+}
+
+test "a partner who hasn't joined yet is enough for a deal to be opened" {
+  with_team(team => {
+    Team { root, pat, lee, .. } = team
+    barred: List<Text> = [root.get("/members").text_at("members.0.id"), pat.id]
+    sam_id = root.post("/members", `{"name":"sam"}`).text_at("id")
+    refused = open_barring(lee.client, barred)
+    expect refused.status() == 409 and refused.text_at("error") == "no_partner"
+
+    expect set_access(root, sam_id, "partner").status() == 200
+    expect open_barring(lee.client, barred).status() == 201
   })
 }

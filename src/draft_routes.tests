@@ -1,7 +1,7 @@
 import json
 import tasks
 import server/scenarios { TestClient, kill, start }
-import ./firm { hire, negotiate, open_deal, post_draft, with_firm }
+import ./firm { Team, hire, negotiate, open_deal, post_draft, settled, with_firm, with_team }
 import ./samples
 
 with scenarios
@@ -263,5 +263,23 @@ test "a deal has just the drafts that weren't withdrawn, whatever is repeated" (
 
       expect root.get(path).json_at("drafts") == "[{kept.map(at => sent[at].listed).join(",")}]"
     }
+  })
+}
+
+test "a late repeat of a resumption reopens a signed deal, unless it has its key" {
+  with_team(team => {
+    Team { pat, lee, .. } = team
+    path = "/deals/{negotiate(lee.client, settled, "abandon")}"
+    keyed = pat.client.with_header("idempotency-key", "k")
+    first = keyed.post("{path}/resume", "")
+    expect first.status() == 200 and lee.client.post("{path}/sign", "").status() == 200
+
+    repeat = keyed.post("{path}/resume", "")
+    expect repeat.status() == 200 and repeat.body == first.body
+    expect lee.client.get(path).text_at("status") == "signed"
+
+    expect pat.client.post("{path}/resume", "").status() == 200
+    expect lee.client.get(path).text_at("status") == "open"
+    expect pat.client.get("/clauses/cap/outcomes").int_at("totals.agreed") == 0
   })
 }

@@ -114,3 +114,18 @@ pub fn negotiate(
 
   id
 }
+
+pub data Team { root: TestClient, pat: Person, lee: Person, kim: Person }
+
+// Runs a scene with the admin, the partner Pat, the lawyers Lee and Kim, and just the clause `cap`.
+pub fn with_team(scene: fn(Team)) {
+  with_server(() => {
+    root = log_in("root")
+    _ = put_clause(root, "cap", ["a", "b", "c"])
+    (pat, lee, kim) = (hire(root, "pat", "partner"), hire(root, "lee"), hire(root, "kim"))
+    scene(Team { root, pat, lee, kim })
+  })
+}
+
+// The drafts of a deal that's ready to be signed.
+pub const settled: [Str] = ["ours cap=a", "theirs cap=a"]

@@ -1,5 +1,5 @@
-import server/scenarios
-import ./firm { hire, negotiate, with_firm }
+import server/scenarios { TestClient }
+import ./firm { details, hire, negotiate, settled, with_firm, with_team }
 
 with scenarios
 
@@ -55,5 +55,42 @@ test "a deal can take more rounds to sign than one of its clauses took to settle
     report = root.get("/clauses/cap/outcomes")
     expect report.json_at("totals.rounds_to_settle") == `{"fewest":1,"median":1,"most":1}`
     expect report.json_at("rounds_to_sign") == `{"fewest":2,"median":2,"most":2}`
+  })
+}
+
+// How many deals are in the outcomes for `cap`, and how many of them were agreed and abandoned.
+fn cap_counts(partner: TestClient) -> List<Int> {
+  report = partner.get("/clauses/cap/outcomes")
+  ["deals", "agreed", "abandoned"].map(field => report.int_at("totals.{field}"))
+}
+
+test "an abandoned deal leaves the outcomes once its drafts are withdrawn, but not the trades" {
+  with_team(team => {
+    (pat, lee) = (team.pat.client, team.lee.client)
+    _ = negotiate(lee, settled, "sign")
+    path = "/deals/{negotiate(lee, settled, "abandon")}"
+    expect cap_counts(pat) == [2, 1, 1] and pat.get("/trades").int_at("deals") == 2
+
+    expect pat.post("{path}/resume", "").status() == 200
+    for number in [2, 1] { expect lee.delete("{path}/drafts/{number}").status() == 200 }
+    expect lee.post("{path}/abandon", "").status() == 200
+    expect cap_counts(pat) == [1, 1, 0] and pat.get("/trades").int_at("deals") == 2
+  })
+}
+
+test "a misspelled filter is ignored, an empty range has no deals, and a repeat is refused" {
+  with_team(team => {
+    (pat, lee) = (team.pat.client, team.lee.client)
+    id = negotiate(lee, settled, "sign")
+    expect lee.put("/deals/{id}", details("Hosting", "Acme", value: 5)).status() == 200
+
+    misspelled = pat.get("/clauses/cap/outcomes?knd=nda")
+    expect misspelled.json_at("similar") == `{}` and misspelled.int_at("totals.deals") == 1
+
+    empty = pat.get("/clauses/cap/outcomes?min_value=9&max_value=1")
+    expect empty.status() == 200 and empty.int_at("totals.deals") == 0
+    expect empty.json_at("similar") == `{"min_value":9,"max_value":1}`
+
+    expect pat.get("/clauses/cap/outcomes?kind=saas&kind=nda").status() == 400
   })
 }
