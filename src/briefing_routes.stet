@@ -91,12 +91,7 @@ pub fn briefing(state: State, viewer: SignedIn<Text>, deal: Str, similar: Simila
       and point.courses.items() == courses_in(others, point.clause, point.today)
   }
 
-  clauses = evidence.points.map(point => {
-    ranked = state.clauses.get(point.clause)
-      else panic("the playbook keeps every clause that a draft names")
-    clause_briefing(point, ranked)
-  })
-
+  clauses = evidence.points.map(point => clause_briefing(point, state.raised_clause(point.clause)))
   Briefing { deal: summary(deal, own), similar, clauses, offers: evidence.chances.best_offers() }
 }
 

@@ -37,13 +37,11 @@ pub fn exchanges_in(drafts: [Draft], disputes: [Dispute]) -> List<Exchange> {
 fn stance(draft: Draft, own_last: Draft, other_last: Draft, dispute: Dispute) -> Stance {
   Dispute { clause, ranks } = dispute
   earlier = own_last.positions.get(clause) else return :undisputed
-  other =
-    other_last.positions.get(clause) else panic("a draft states every clause that's been raised")
+  other = other_last.position_on(clause)
   before = Standing {}.after(draft.side, earlier).after(other_last.side, other)
   if not before.is_in_dispute() { return :undisputed }
 
-  position =
-    draft.positions.get(clause) else panic("a draft states every clause that's been raised")
+  position = draft.position_on(clause)
   if position != earlier and kind_of(ranks, before, draft.side, position) is :concession {
     :conceded
   } else {

@@ -2,7 +2,7 @@
 // and with their positions as text, a million wouldn't fit in one request's memory.
 import ./deals { Outcome }
 import ./options { Choice, Course }
-import ./playbook { Ranks }
+import ./playbook { Ranks, rank_of }
 import ./totals { Case }
 
 // A clause has up to 50 positions, and a deal up to 100 rounds.
@@ -51,26 +51,22 @@ pub fn Courses.list(self) -> List<Course> {
   @packed.map(one => unpack(one, @ranks))
 }
 
-fn rank_of(position: Str, ranks: Ranks) -> Rank {
-  u8(ranks.find(position) else panic("the playbook keeps every position that a draft names"))
-}
-
 fn pack(course: Course, ranks: Ranks) -> Packed {
   claim result.is_within(ranks) and unpack(result, ranks) == course
 
   Case { outcome, our_opening, their_opening, rounds_to_settle, rounds_in_deal } = course.case
   Packed {
     outcome: match outcome {
-      :agreed(position) => :agreed(rank_of(position, ranks))
+      :agreed(position) => :agreed(u8(rank_of(ranks, position)))
       :unfinished => :unfinished
       :abandoned => :abandoned
     },
-    our_opening: our_opening.map(position => rank_of(position, ranks)),
-    their_opening: their_opening.map(position => rank_of(position, ranks)),
+    our_opening: our_opening.map(position => u8(rank_of(ranks, position))),
+    their_opening: their_opening.map(position => u8(rank_of(ranks, position))),
     rounds_to_settle: u8(rounds_to_settle),
     rounds_in_deal: u8(rounds_in_deal),
     choice: course.choice.map(choice => PackedChoice {
-      rank: rank_of(choice.position, ranks),
+      rank: u8(rank_of(ranks, choice.position)),
       rounds_to_settle: u8(choice.rounds_to_settle),
     }),
   }

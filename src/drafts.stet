@@ -8,6 +8,11 @@ pub type Positions = Map<ClauseId, PositionId>
 
 pub data Draft { side: Side, positions: Positions, posted_by: Text, posted_at: Moment }
 
+// The clause has to have been raised by then, in this draft or an earlier one of its deal.
+pub fn Draft.position_on(self, clause_id: Str) -> Str {
+  @positions.get(clause_id) else panic("a draft states every clause that's been raised")
+}
+
 // Each side's latest position on one clause. It's none for a side that hasn't stated one.
 pub data Standing { ours: Text? = none, theirs: Text? = none }
 

@@ -5,7 +5,7 @@ import ./deals { Deal }
 import ./drafts { Standing, latest_match }
 import ./offers { Chances }
 import ./options { Course, choice_for, chose, course_for, course_in }
-import ./playbook { Playbook }
+import ./playbook { Playbook, ranks_of }
 import ./precedents { arrival_in }
 
 // A clause that's been raised and isn't settled, with its precedents.
@@ -22,8 +22,7 @@ pub fn Evidence.new(unsettled: [(Text, Standing)], playbook: Playbook) -> Eviden
   }
 
   points = unsettled.map(((clause, today)) => {
-    ranks = playbook.get(clause) else panic("the playbook keeps every clause that a draft names")
-    Point { clause, today, courses: Courses(ranks) }
+    Point { clause, today, courses: Courses(ranks_of(playbook, clause)) }
   })
 
   disputes = points

@@ -6,7 +6,7 @@ import ./deal_routes { Summary, summary }
 import ./deals { Deal, Outcome }
 import ./drafts { Side, standing }
 import ./moves { Kind, Move, kind_of, moves_on }
-import ./playbook { Ranks }
+import ./playbook { Ranks, ranks_of }
 import ./state { database, State }
 import ./swaps { Swap, swaps_in }
 
@@ -75,10 +75,7 @@ pub fn history(state: State, viewer: SignedIn<Text>, deal: Str) -> History {
   (found, playbook) = (state.deal(viewer, deal), state.playbook())
   History {
     deal: summary(deal, found),
-    clauses: found.clause_ids().map(id => {
-      ranks = playbook.get(id) else panic("the playbook keeps every clause that a draft names")
-      clause_history(found, id, ranks)
-    }),
+    clauses: found.clause_ids().map(id => clause_history(found, id, ranks_of(playbook, id))),
     swaps: swaps_in(found.drafts, playbook),
   }
 }

@@ -1,6 +1,6 @@
 // Reconstructs what each side did from the positions in its drafts.
 import ./drafts { Draft, Side, Standing, earliest, latest, round_of, rounds }
-import ./playbook { Ranks }
+import ./playbook { Ranks, rank_of }
 
 pub type Kind =
   | offer       // a side's first position on the clause
@@ -97,8 +97,7 @@ pub fn kind_of(ranks: Ranks, before: Standing, side: Side, position: Str) -> Kin
 // The list is ranked from the firm's side, so we give ground by going down it, and they by going
 // up.
 fn gives_ground(ranks: Ranks, side: Side, from: Str, to: Str) -> Bool {
-  from_rank = ranks.find(from) else panic("the playbook keeps every position that a draft names")
-  to_rank = ranks.find(to) else panic("the playbook keeps every position that a draft names")
+  (from_rank, to_rank) = (rank_of(ranks, from), rank_of(ranks, to))
   match side {
     :ours => to_rank > from_rank
     :theirs => to_rank < from_rank

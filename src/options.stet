@@ -50,8 +50,7 @@ pub fn course_in(deal: Deal, clause: Str, today: Standing) -> Course? {
   start = first_turn_from(deal.drafts, clause, today)
     else return Course { case: found.case, choice: none }
 
-  position = deal.drafts[end_of_turn(deal.drafts, start)].positions.get(clause)
-    else panic("a draft states every clause that's been raised")
+  position = deal.drafts[end_of_turn(deal.drafts, start)].position_on(clause)
   rounds_to_settle = if found.later_moves.last() is some(last) and last.draft > start {
     last.round - rounds(deal.drafts)[start] + 1
   } else {

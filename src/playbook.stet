@@ -96,3 +96,14 @@ pub fn Revision.applied_to(self, earlier: [Position]) -> Clause {
 
 // Every clause's ranks, by its id. It leaves out their wording, which may not fit in one request.
 pub type Playbook = Map<Text, Ranks>
+
+// ## Looking up what a saved draft names
+// No clause or position is ever dropped, so only a bug could make these panic.
+
+pub fn ranks_of(playbook: Playbook, clause_id: Str) -> read Ranks {
+  playbook.get(clause_id) else panic("the playbook keeps every clause that a draft names")
+}
+
+pub fn rank_of(ranks: Ranks, position: Str) -> Size {
+  ranks.find(position) else panic("the playbook keeps every position that a draft names")
+}

@@ -45,6 +45,11 @@ pub fn State.playbook(self) -> Playbook {
   playbook
 }
 
+// A clause that a saved draft names. Unlike `playbook`, this has its grades and wording.
+pub fn State.raised_clause(self, id: Str) -> Clause {
+  @clauses.get(id) else panic("no clause is ever dropped")
+}
+
 // Every position in a saved draft is in the playbook. The reports rely on that.
 pub spec fn State.is_valid(self) -> Bool {
   every id: Text {

@@ -1,7 +1,7 @@
 // Finds the concessions that the two sides swapped.
 import ./drafts { Draft, Standing, turn_ends }
 import ./moves { kind_of }
-import ./playbook { Playbook }
+import ./playbook { Playbook, ranks_of }
 
 // A turn and the very next, in which we conceded on one clause and they conceded on another.
 pub data Swap {
@@ -47,13 +47,12 @@ pub fn swaps_in(drafts: [Draft], playbook: Playbook) -> List<Swap> {
 fn conceded(draft: Draft, own_last: Draft, other_last: Draft, playbook: Playbook) -> List<Text> {
   var clause_ids = List<Text>()
   for id, earlier in own_last.positions {
-    position = draft.positions.get(id) else panic("a draft states every clause that's been raised")
+    position = draft.position_on(id)
     if position == earlier { continue }
 
-    other =
-      other_last.positions.get(id) else panic("a draft states every clause that's been raised")
+    other = other_last.position_on(id)
     before = Standing {}.after(draft.side, earlier).after(other_last.side, other)
-    ranks = playbook.get(id) else panic("the playbook keeps every clause that a draft names")
+    ranks = ranks_of(playbook, id)
     if kind_of(ranks, before, draft.side, position) is :concession { clause_ids.push(id) }
   }
 
