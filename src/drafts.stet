@@ -92,16 +92,6 @@ spec fn turns_in(drafts: [Draft]) -> Int {
   turns_in(earlier) + if earlier.last()?.side == last.side { 0 } else { 1 }
 }
 
-// The index of each turn's last draft.
-pub fn turn_ends(drafts: [Draft]) -> List<Size> {
-  var ends = List<Size>()
-  for at, draft in drafts {
-    if drafts.get(at + 1)?.side != draft.side { ends.push(at) }
-  }
-
-  ends
-}
-
 // The round of the draft that has this number. Drafts are numbered from 1.
 pub spec fn round_of(drafts: [Draft], number: Int) -> Int {
   claim 0 <= result <= drafts.size

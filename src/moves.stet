@@ -96,7 +96,7 @@ pub fn kind_of(ranks: Ranks, before: Standing, side: Side, position: Str) -> Kin
 
 // The list is ranked from the firm's side, so we give ground by going down it, and they by going
 // up.
-fn gives_ground(ranks: Ranks, side: Side, from: Str, to: Str) -> Bool {
+pub fn gives_ground(ranks: Ranks, side: Side, from: Str, to: Str) -> Bool {
   (from_rank, to_rank) = (rank_of(ranks, from), rank_of(ranks, to))
   match side {
     :ours => to_rank > from_rank

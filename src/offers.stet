@@ -1,7 +1,8 @@
 // Totals of how often they conceded one clause when we gave way on another, and when we held.
 import json { Json }
-import ./chances { Dispute, Exchange, Stance, exchanges_in }
+import ./chances { Dispute, Exchange, exchanges_in }
 import ./drafts { Draft }
+import ./turns { Stance }
 
 const max_offers = 20
 
