@@ -1,5 +1,6 @@
 import tasks
 import server/scenarios { Reply, TestClient, kill, set_disk_fault, start, wait }
+import /test/bodies { deal_body }
 import ./firm { Team, hire, open_deal, post_draft, set_access, with_firm, with_team }
 import ./roles { Role }
 
@@ -54,32 +55,28 @@ test "setting or lifting one bar leaves the others" {
 test "a deal can be barred from its start, and a mistyped member opens no deal" {
   with_firm(root => {
     (lee, kim) = (hire(root, "lee"), hire(root, "kim"))
-    form = json.object().put("name", "Hosting").put("kind", "saas").put("counterparty", "Acme")
-    expect lee.client.post("/deals", form.put("barred", [kim.id, "kim"]).finish()).status() == 400
-    expect lee.client.post("/deals", form.put("barred", [kim.id]).finish()).status() == 201
+    expect lee.client.post("/deals", deal_body("Hosting", barred: [kim.id, "kim"])).status() == 400
+    expect lee.client.post("/deals", deal_body("Hosting", barred: [kim.id])).status() == 201
     expect root.get("/deals").int_at("deals.size") == 1
     expect kim.client.get("/deals").int_at("deals.size") == 0
   })
-}
-
-fn open_barring(member: TestClient, barred: List<Text>, name: Str = "Hosting") -> Reply {
-  form = json.object().put("name", name).put("kind", "saas").put("counterparty", "Acme")
-  member.post("/deals", form.put("barred", barred).finish())
 }
 
 test "a lawyer can't open a deal that's hidden from every partner and admin" {
   with_firm(root => {
     root_id = root.get("/members").text_at("members.0.id")
     (pat, lee) = (hire(root, "pat", "partner"), hire(root, "lee"))
-    hidden = open_barring(lee.client, [root_id, pat.id])
+    hidden = lee.client.post("/deals", deal_body("Hosting", barred: [root_id, pat.id]))
     expect hidden.status() == 409 and hidden.text_at("error") == "no_partner"
     expect lee.client.get("/deals").int_at("deals.size") == 0
 
-    expect open_barring(lee.client, [root_id]).status() == 201
-    expect open_barring(pat.client, [root_id, lee.id], "Support").status() == 201
+    expect lee.client.post("/deals", deal_body("Hosting", barred: [root_id])).status() == 201
+    expect pat.client.post("/deals", deal_body("Support", barred: [root_id, lee.id])).status()
+      == 201
 
     expect set_access(root, pat.id, "partner", is_disabled: true).status() == 200
-    expect open_barring(lee.client, [root_id]).text_at("error") == "no_partner"
+    expect lee.client.post("/deals", deal_body("Hosting", barred: [root_id])).text_at("error")
+      == "no_partner"
     expect lee.client.get("/deals").int_at("deals.size") == 1
   })
 }
@@ -88,8 +85,12 @@ test "a mistyped member or a lawyer's own bar is refused before a missing partne
   with_firm(root => {
     root_id = root.get("/members").text_at("members.0.id")
     lee = hire(root, "lee")
-    expect open_barring(lee.client, [root_id, "kim"]).text_at("error") == "unknown_member"
-    expect open_barring(lee.client, [root_id, lee.id]).text_at("error") == "own_bar"
+    expect lee.client.post("/deals", deal_body("Hosting", barred: [root_id, "kim"]))
+        .text_at("error")
+      == "unknown_member"
+    expect lee.client.post("/deals", deal_body("Hosting", barred: [root_id, lee.id]))
+        .text_at("error")
+      == "own_bar"
   })
 }
 
@@ -121,7 +122,7 @@ test "a deal opens just when someone will be able to resume it" (
     plain = open_deal(opener, "Plain")
     has_help = unbarred.any(client => client.post("/deals/{plain}/resume", "").status() == 200)
 
-    opened = open_barring(opener, barred)
+    opened = opener.post("/deals", deal_body("Hosting", barred: barred))
     expect opened.status() == if has_help { 201 } else { 409 }
     expect opener.get("/deals").int_at("deals.size") == if has_help { 2 } else { 1 }
     if has_help {
@@ -150,8 +151,7 @@ test "repeating an old write doesn't tell a lawyer that a new deal was barred to
     keyed = lee.client.with_header("idempotency-key", "k")
     first = post_draft(keyed, id, 1, "ours cap=a")
 
-    form = json.object().put("name", "Merger").put("kind", "saas").put("counterparty", "Acme")
-    expect root.post("/deals", form.put("barred", [lee.id]).finish()).status() == 201
+    expect root.post("/deals", deal_body("Merger", barred: [lee.id])).status() == 201
     expect post_draft(keyed, id, 1, "ours cap=a").body == first.body
   })
 }
@@ -233,10 +233,10 @@ test "a partner who hasn't joined yet is enough for a deal to be opened" {
     Team { root, pat, lee, .. } = team
     barred: List<Text> = [root.get("/members").text_at("members.0.id"), pat.id]
     sam_id = root.post("/members", `{"name":"sam"}`).text_at("id")
-    refused = open_barring(lee.client, barred)
+    refused = lee.client.post("/deals", deal_body("Hosting", barred: barred))
     expect refused.status() == 409 and refused.text_at("error") == "no_partner"
 
     expect set_access(root, sam_id, "partner").status() == 200
-    expect open_barring(lee.client, barred).status() == 201
+    expect lee.client.post("/deals", deal_body("Hosting", barred: barred)).status() == 201
   })
 }

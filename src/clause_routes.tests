@@ -1,6 +1,7 @@
 import json
 import tasks
 import server/scenarios { Reply, TestClient, anonymous, kill, start }
+import /test/bodies { PositionBody, clause_body }
 import ./firm { hire, log_in, put_clause, with_server }
 
 with scenarios
@@ -19,13 +20,8 @@ test "a clause can be revised, but keeps its positions, even after a crash" {
   })
 }
 
-data Sent is json.Json { id: Text, grade: Text = "acceptable", wording: Text? = none }
-
-fn send_cap(partner: TestClient, positions: List<Sent>) -> Reply {
-  partner.put(
-    "/clauses/cap",
-    json.object().put("title", "Cap").put("positions", positions).finish(),
-  )
+fn send_cap(partner: TestClient, positions: List<PositionBody>) -> Reply {
+  partner.put("/clauses/cap", clause_body("Cap", positions))
 }
 
 fn wordings(clause: Reply) -> List<Text> {
@@ -36,18 +32,18 @@ test "a revision keeps the wording that it leaves out, wherever a position moves
   with_server(() => {
     root = log_in("root")
     saved = send_cap(root, [
-      Sent { id: "1x", grade: "preferred", wording: "One year" },
-      Sent { id: "2x", wording: "Two years" },
-      Sent { id: "3x", wording: "Three years" },
+      PositionBody { id: "1x", grade: "preferred", wording: "One year" },
+      PositionBody { id: "2x", wording: "Two years" },
+      PositionBody { id: "3x", wording: "Three years" },
     ])
 
     expect saved.status() == 201
 
-    var positions: List<Sent> = [
-      Sent { id: "1x", grade: "preferred" },
-      Sent { id: "3x" },
-      Sent { id: "2x" },
-      Sent { id: "none", grade: "unacceptable" },
+    var positions: List<PositionBody> = [
+      PositionBody { id: "1x", grade: "preferred" },
+      PositionBody { id: "3x" },
+      PositionBody { id: "2x" },
+      PositionBody { id: "none", grade: "unacceptable" },
     ]
     reordered = send_cap(root, positions)
     expect reordered.status() == 200 and root.get("/clauses/cap").body == reordered.body
@@ -66,9 +62,12 @@ test "two partners who each reword a position at once both have their wording sa
   with_server(() => {
     root = log_in("root")
     partners = [root, hire(root, "pat", "partner").client]
-    _ = send_cap(root, [Sent { id: "1x", wording: "Old" }, Sent { id: "2x", wording: "Old" }])
+    _ = send_cap(root, [
+      PositionBody { id: "1x", wording: "Old" },
+      PositionBody { id: "2x", wording: "Old" },
+    ])
     _ = simulate(only: [], () => tasks.map_index(2, i => {
-      var positions: List<Sent> = [Sent { id: "1x" }, Sent { id: "2x" }]
+      var positions: List<PositionBody> = [PositionBody { id: "1x" }, PositionBody { id: "2x" }]
       positions[i].wording = "New {i}"
       send_cap(partners[i], positions)
     }))
@@ -97,7 +96,10 @@ test "each position has the last wording that was sent for it" (revisions: Edits
       }
 
       reply = send_cap(root, order.map(position => {
-        Sent { id: "p{position}", wording: revision.wordings[position].map(pick => texts[pick]) }
+        PositionBody {
+          id: "p{position}",
+          wording: revision.wordings[position].map(pick => texts[pick]),
+        }
       }))
 
       expect wordings(reply) == order.map(position => texts[last_sent[position]])
@@ -117,12 +119,13 @@ test "a list that's empty or repeats a position is refused" {
 test "a list that's out of order, or whose wording is null or too long, is refused" {
   with_server(() => {
     root = log_in("root")
-    unranked = send_cap(root, [Sent { id: "2x" }, Sent { id: "1x", grade: "preferred" }])
+    unranked =
+      send_cap(root, [PositionBody { id: "2x" }, PositionBody { id: "1x", grade: "preferred" }])
     expect unranked.text_at("field") == "positions"
 
     null = `{"title":"Cap","positions":[{"id":"1x","grade":"preferred","wording":null}]}`
     expect root.put("/clauses/cap", null).status() == 400
-    expect send_cap(root, [Sent { id: "1x", wording: "a".repeat(2_001) }]).status() == 400
+    expect send_cap(root, [PositionBody { id: "1x", wording: "a".repeat(2_001) }]).status() == 400
   })
 }
 

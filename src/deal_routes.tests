@@ -1,6 +1,7 @@
 import tasks
 import server/scenarios { anonymous, wait }
-import ./firm { details, hire, log_in, open_deal, post_draft, with_firm, with_server }
+import /test/bodies { deal_body }
+import ./firm { hire, log_in, open_deal, post_draft, with_firm, with_server }
 
 with scenarios
 
@@ -13,25 +14,25 @@ test "a colleague can read a deal and correct its details" {
     expect anonymous().get("/deals/{id}").status() == 401
     expect lee.get("/deals/other").status() == 404
 
-    _ = lee.put("/deals/{id}", `{"name":"Hosting","kind":"nda","counterparty":"Bolt"}`)
+    _ = lee.put("/deals/{id}", deal_body("Hosting", "Bolt", "nda"))
     expect root.get("/deals/{id}").text_at("counterparty") == "Bolt"
   })
 }
 
 test "a correction keeps the value that it leaves out, and null clears it" {
   with_firm(root => {
-    id = root.post("/deals", details("Hosting", "Acme", value: 500)).text_at("id")
+    id = root.post("/deals", deal_body("Hosting", "Acme", value: 500)).text_at("id")
     expect post_draft(root, id, 1, "ours cap=a").status() == 201
 
-    (path, unvalued) = ("/deals/{id}", `{"name":"Support","kind":"saas","counterparty":"Acme"}`)
+    (path, unvalued) = ("/deals/{id}", deal_body("Support", "Acme"))
     renamed = root.put(path, unvalued)
     expect renamed.status() == 200 and renamed.json_at("value") == "500"
     expect root.get("/clauses/cap/outcomes?min_value=500").int_at("totals.deals") == 1
 
-    expect root.put(path, details("Support", "Acme", value: 0)).json_at("value") == "0"
+    expect root.put(path, deal_body("Support", "Acme", value: 0)).json_at("value") == "0"
     expect root.put(path, unvalued).json_at("value") == "0"
 
-    cleared = root.put(path, `{"name":"Support","kind":"saas","counterparty":"Acme","value":null}`)
+    cleared = root.put(path, deal_body("Support", "Acme", value: some(none)))
     expect cleared.json_at("value") == "null"
     expect root.get("/clauses/cap/outcomes?min_value=0").int_at("totals.deals") == 0
   })
@@ -40,7 +41,7 @@ test "a correction keeps the value that it leaves out, and null clears it" {
 test "a correction with no value doesn't undo one that sets it at the same moment" {
   with_firm(root => {
     (lawyers, id) = ([root, hire(root, "lee").client], open_deal(root, "Hosting"))
-    forms = [details("Hosting", "Acme", value: 7), `{"name":"A","kind":"nda","counterparty":"B"}`]
+    forms = [deal_body("Hosting", "Acme", value: 7), deal_body("A", "B", "nda")]
     statuses = simulate(only: [], () => {
       tasks.map_index(2, i => lawyers[i].put("/deals/{id}", forms[i]).status())
     })
@@ -52,9 +53,9 @@ test "a correction with no value doesn't undo one that sets it at the same momen
 test "bad details are refused" {
   with_server(() => {
     root = log_in("root")
-    expect root.post("/deals", `{"name":"A","kind":"SaaS","counterparty":"B"}`).status() == 400
-    expect root.post("/deals", `{"name":" ","kind":"nda","counterparty":"B"}`).status() == 400
-    negative = root.post("/deals", `{"name":"A","kind":"nda","counterparty":"B","value":-1}`)
+    expect root.post("/deals", deal_body("A", kind: "SaaS")).status() == 400
+    expect root.post("/deals", deal_body(" ")).status() == 400
+    negative = root.post("/deals", deal_body("A", value: -1))
     expect negative.text_at("field") == "value"
   })
 }

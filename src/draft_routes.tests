@@ -1,8 +1,6 @@
-import json
 import tasks
 import server/scenarios { TestClient, kill, start }
 import ./firm { Team, hire, negotiate, open_deal, post_draft, settled, with_firm, with_team }
-import ./samples
 
 with scenarios
 
@@ -215,12 +213,7 @@ fn post_of_next(lawyer: TestClient, deal: Str, serial: Size) -> Text {
   ids = ["a", "b", "c", "d"]
   line = "ours audit={ids[serial / 16]} cap={ids[serial / 4 % 4]} law={ids[serial % 4]}"
   posted = lawyer.get("/deals/{deal}/drafts")
-  json.object()
-    .put("number", posted.int_at("next.number"))
-    .put("version", posted.int_at("next.version"))
-    .put("side", "ours")
-    .put("positions", samples.draft(line).positions)
-    .finish()
+  firm.body_of_line(posted.int_at("next.number"), line, posted.int_at("next.version"))
 }
 
 // One draft's two requests, and how it's listed.

@@ -1,6 +1,7 @@
 // Helpers for the scenes, which run the real server on a simulated network, disk and clock.
 import json
 import server/scenarios { Reply, TestClient, anonymous, as_user }
+import /test/bodies { PositionBody, clause_body, deal_body, draft_body, duplicate_body }
 import ./main as server
 import ./samples
 
@@ -37,42 +38,24 @@ pub fn hire(admin: TestClient, name: Str, role: Str = "lawyer") -> Person {
   person
 }
 
-data PositionForm is json.Json { id: Text, grade: Text }
-
 // Saves a clause whose first position is preferred, and whose last is unacceptable.
 pub fn put_clause(partner: TestClient, id: Str, position_ids: [Str]) -> Reply {
   positions = List.filled_by(position_ids.size, rank => {
     is_last = rank == position_ids.size - 1
     grade = if rank == 0 { "preferred" } else if is_last { "unacceptable" } else { "acceptable" }
-    PositionForm { id: position_ids[rank], grade }
+    PositionBody { id: position_ids[rank], grade }
   })
 
-  partner.put("/clauses/{id}", json.object().put("title", id).put("positions", positions).finish())
+  partner.put("/clauses/{id}", clause_body(id, positions))
 }
 
 // Returns the new deal's id.
 pub fn open_deal(lawyer: TestClient, name: Str, kind: Str = "saas") -> Text {
-  form = json.object().put("name", name).put("kind", kind).put("counterparty", "Acme")
-  lawyer.post("/deals", form.put("value", 100).finish()).text_at("id")
-}
-
-pub fn details(name: Str, counterparty: Str, kind: Str = "saas", value: Int? = none) -> Text {
-  json.object()
-    .put("name", name)
-    .put("kind", kind)
-    .put("counterparty", counterparty)
-    .put("value", value)
-    .finish()
+  lawyer.post("/deals", deal_body(name, kind: kind, value: 100)).text_at("id")
 }
 
 pub fn expect_duplicate(reply: Reply, original: Str, had_bars: Bool = false) {
-  advice = if had_bars { " No bars were set, so ask a partner to set them." } else { "" }
-  expect reply.status() == 409
-  expect reply.body
-    == json.object()
-      .put("error", "duplicate")
-      .put("message", "This deal is already open, as {original}.{advice}")
-      .finish()
+  expect reply.status() == 409 and reply.body == duplicate_body(original, had_bars)
 }
 
 // Runs a scene as the admin of a firm whose playbook is like `samples.three_clauses`.
@@ -85,6 +68,12 @@ pub fn with_firm(scene: fn(TestClient)) {
 }
 
 // `line` is as in "ours cap=a law=b".
+pub fn body_of_line(number: Int, line: Str, version: Int?) -> Text {
+  draft = samples.draft(line)
+  positions = Map.of_pairs(draft.positions.map((id, position) => ("{id}", "{position}")))
+  draft_body(number, draft.side.name, positions, version)
+}
+
 pub fn post_draft(
   lawyer: TestClient,
   deal: Str,
@@ -92,10 +81,7 @@ pub fn post_draft(
   line: Str,
   version: Int? = none,
 ) -> Reply {
-  draft = samples.draft(line)
-  var form = json.object().put("number", number).put("side", draft.side.name)
-  if version is some(named) { form = form.put("version", named) }
-  lawyer.post("/deals/{deal}/drafts", form.put("positions", draft.positions).finish())
+  lawyer.post("/deals/{deal}/drafts", body_of_line(number, line, version))
 }
 
 // Opens a deal, under a name of its own, and posts its drafts. `ending` may be "sign" or "abandon".

@@ -1,10 +1,10 @@
 // Tests of the whole server, which find each route by themselves.
-import json
 import server/access_test { Customer }
 import server/request_search
 import server/scenarios
 import server/two_worlds
-import ./firm { details, expect_duplicate, hire, log_in, negotiate, post_draft, with_firm }
+import /test/bodies { deal_body }
+import ./firm { expect_duplicate, hire, log_in, negotiate, post_draft, with_firm }
 
 with scenarios
 
@@ -54,15 +54,12 @@ test "those who are barred from a deal can't tell that it exists" {
     own = negotiate(lee.client, lines[..2])
 
     _ = worlds.secretly(owner: root, outsiders: [pat.client, lee.client], () => {
-      form = json.object()
-        .put("kind", "saas")
-        .put("counterparty", "Acme")
-        .put("barred", [pat.id, lee.id])
+      barred: List<Text> = [pat.id, lee.id]
       for name in ["Lease", "Loan"] {
-        expect root.post("/deals", form.put("name", name).finish()).status() == 201
+        expect root.post("/deals", deal_body(name, barred: barred)).status() == 201
       }
 
-      opened = root.post("/deals", form.put("name", "Merger").finish())
+      opened = root.post("/deals", deal_body("Merger", barred: barred))
       id = opened.text_at("id")
       for at, line in lines { expect post_draft(root, id, at + 1, line).status() == 201 }
       expect root.post("/deals/{id}/sign", "").status() == 200
@@ -70,9 +67,9 @@ test "those who are barred from a deal can't tell that it exists" {
     })
 
     // These would be duplicates of the barred deals that are still open.
-    expect pat.client.post("/deals", details("Lease", "Acme")).status() == 201
-    expect lee.client.put("/deals/{own}", details("Loan", "Acme")).status() == 200
-    expect_duplicate(pat.client.post("/deals", details("Loan", "Acme")), own)
+    expect pat.client.post("/deals", deal_body("Lease", "Acme")).status() == 201
+    expect lee.client.put("/deals/{own}", deal_body("Loan", "Acme")).status() == 200
+    expect_duplicate(pat.client.post("/deals", deal_body("Loan", "Acme")), own)
 
     worlds.also_get([
       "/deals?limit=1",

@@ -2,6 +2,7 @@
 import json
 import random
 import server/scenarios { TestClient, kill, start, wait }
+import /test/bodies { deal_body, draft_body }
 import ./firm { Person, expect_duplicate, hire, put_clause, with_firm }
 import ./model { Filter, Matter, Paper, Rankings, clause_ids }
 
@@ -58,11 +59,12 @@ type Firm {
 fn Firm.post(edit self, at: Int, paper: Paper) {
   edit matter = @matters[at]
   number = matter.papers.size + 1
-  next = json.object().put("number", number).put("version", matter.version_of(number))
-  expect @root.get("/deals/{matter.id}/drafts").json_at("next") == next.finish()
+  version = matter.version_of(number)
+  expect @root.get("/deals/{matter.id}/drafts").json_at("next")
+    == json.object().put("number", number).put("version", version).finish()
 
-  form = next.put("side", paper.side)
-  reply = @root.post("/deals/{matter.id}/drafts", form.put("positions", paper.positions).finish())
+  body = draft_body(number, paper.side, paper.positions, version)
+  reply = @root.post("/deals/{matter.id}/drafts", body)
   expect reply.status() == if matter.status == "open" { 201 } else { 409 }
   if matter.status == "open" { matter.papers.push(paper) }
 }
@@ -92,10 +94,9 @@ fn Firm.set_status(edit self, at: Int, action: Str, status: Str) {
 fn Matter.describe(edit self, picks: [Pick; 3], sends_value: Bool = true) -> Text {
   @kind = kinds[picks[0]]
   @counterparty = counterparties[picks[1]]
-  form = json.object().put("name", @name).put("kind", @kind).put("counterparty", @counterparty)
-  if not sends_value { return form.finish() }
+  if not sends_value { return deal_body(@name, @counterparty, @kind) }
   @value = values[picks[2]]
-  form.put("value", @value).finish()
+  deal_body(@name, @counterparty, @kind, some(@value))
 }
 
 type Step =
@@ -285,9 +286,8 @@ fn Firm.save(edit self, at: Int?, naming: Naming, kim: Person) {
   wait(1ms)  // so that it's plain which deal is newer
   (method, path) = if was is none { ("POST", "/deals") } else { ("PUT", "/deals/{wanted.id}") }
   has_bars = was is none and naming.bars_kim
-  var form = json.object().put("name", name).put("kind", "saas").put("counterparty", counterparty)
-  if has_bars { form = form.put("barred", [kim.id]) }
-  reply = client.call(method, path, form.finish())
+  barred: List<Text>? = if has_bars { [kim.id] } else { none }
+  reply = client.call(method, path, deal_body(name, counterparty, barred: barred))
 
   if naming.is_by_pat and @barred.has(wanted.id) {
     expect reply.status() == 404

@@ -1,5 +1,6 @@
 import server/scenarios { TestClient }
-import ./firm { details, hire, negotiate, settled, with_firm, with_team }
+import /test/bodies { deal_body }
+import ./firm { hire, negotiate, settled, with_firm, with_team }
 
 with scenarios
 
@@ -82,7 +83,7 @@ test "a misspelled filter is ignored, an empty range has no deals, and a repeat 
   with_team(team => {
     (pat, lee) = (team.pat.client, team.lee.client)
     id = negotiate(lee, settled, "sign")
-    expect lee.put("/deals/{id}", details("Hosting", "Acme", value: 5)).status() == 200
+    expect lee.put("/deals/{id}", deal_body("Hosting", "Acme", value: 5)).status() == 200
 
     misspelled = pat.get("/clauses/cap/outcomes?knd=nda")
     expect misspelled.json_at("similar") == `{}` and misspelled.int_at("totals.deals") == 1
