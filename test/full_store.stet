@@ -1,20 +1,20 @@
 // Fills the built server's memory with drafts, and then has a partner bar a lawyer from a deal.
-import ./built
-import ./filled { Firm }
+import ./built_server { stop }
+import ./full_memory { BarTrial, start_with_memory }
 
 fn check_bar(memory: Str, drafts: Size, id_size: Size) {
   folder = "{drafts}-drafts"
-  var server = filled.start(folder, memory)
-  firm = Firm(id_size)
-  deal = firm.open_deal(drafts)
-  firm.fill_store()
-  firm.bar_lee(deal)
-  firm.check_barred(deal)
+  var server = start_with_memory(folder, memory)
+  trial = BarTrial(id_size)
+  deal = trial.open_deal(drafts)
+  trial.fill_store()
+  trial.bar_lee(deal)
+  trial.check_barred(deal)
 
-  built.stop(server)
-  server = filled.start(folder, "1G")
-  firm.check_barred(deal)
-  built.stop(server)
+  stop(server)
+  server = start_with_memory(folder, "1G")
+  trial.check_barred(deal)
+  stop(server)
 }
 
 fn main() {

@@ -1,7 +1,9 @@
 // Sends the built server the largest deal that it allows, kills it, and asks for every report.
 import exec
 import web
-import ./built { check_number, longest_id, most_positions }
+import ./built_server { log_in, start, stop }
+import ./checks { check_number }
+import ./requests { longest_id, longest_ids, most_positions, negotiate, save_clause }
 
 // The server's limits.
 const most_clauses = 200
@@ -9,26 +11,28 @@ const most_drafts = 200
 
 // Both sides move on every clause in every draft, and nearly always concede. They settle at the
 // end.
-fn negotiate(api: web.Client) -> Text {
-  deal = built.open_deal(api)
-  for at in 0..most_drafts {
-    (side, step) = (if at % 2 == 0 { "ours" } else { "theirs" }, at / 2 % 20)
-    rank = if side == "ours" or at == most_drafts - 1 { step } else { most_positions - 1 - step }
-    built.post_draft(api, deal, at + 1, side, most_clauses, rank)
-  }
+fn sign_largest_deal(api: web.Client) -> Text {
+  ranks = List.filled_by(most_drafts, at => {
+    step = at / 2 % 20
+    if at % 2 == 0 or at == most_drafts - 1 { step } else { most_positions - 1 - step }
+  })
 
+  deal = negotiate(api, longest_ids(most_clauses), ranks)
   _ = api.post("/deals/{deal}/sign", :empty)
   deal
 }
 
 fn main() {
-  var server = built.start()
-  api = built.log_in("root")
-  built.save_playbook(api, most_clauses, "é".repeat(2_000))
-  (deal, _) = (negotiate(api), negotiate(api))
+  var server = start()
+  api = log_in("root")
+  for id in longest_ids(most_clauses) {
+    save_clause(api, id, longest_ids(most_positions), "é".repeat(2_000))
+  }
+
+  (deal, _) = (sign_largest_deal(api), sign_largest_deal(api))
 
   _ = exec.stop(server, :kill, 0s)
-  server = built.start()
+  server = start()
   clause = longest_id(0)
   _ = api.request("/clauses", web.Request { max_body: 64 << 20 })
   check_number(api, "/deals", ["deals", "1", "drafts"], 200)
@@ -42,5 +46,5 @@ fn main() {
   _ = api.post("/deals/{deal}/resume", :empty)
   _ = api.request("/deals/{deal}/drafts/200", web.Request { method: "DELETE" })
   check_number(api, "/deals/{deal}/briefing", ["clauses", "199", "totals", "agreed"], 1)
-  built.stop(server)
+  stop(server)
 }

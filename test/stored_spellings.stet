@@ -2,26 +2,20 @@
 // They're saved as a build that told those apart would have.
 import json
 import web
-import ./built { check_number }
-import ./stocked { Batch }
-
-fn details(counterparty: Str) -> Text {
-  json.object()
-    .put("name", "Made up")
-    .put("kind", "saas")
-    .put("counterparty", counterparty)
-    .put("value", 7)
-    .finish()
-}
+import ./bodies { deal_body }
+import ./built_server { log_in, start, stop }
+import ./checks { check_duplicate, check_number }
+import ./requests { post_draft, put }
+import ./seed_data { Batch, seed }
 
 fn main() {
   batches = [
     Batch { name: "a", deals: 1, ranks: [0], counterparty: "O'Neil" },
     Batch { name: "b", deals: 1, ranks: [0], counterparty: "O’Neil" },
   ]
-  stocked.save(1, batches)
-  server = built.start()
-  api = built.log_in("root")
+  seed(1, batches)
+  server = start()
+  api = log_in("root")
   for Batch { name, counterparty, .. } in batches {
     shown =
       json.parse(api.request("/deals/{name}-0", web.Request {}).body).at("counterparty").text()
@@ -29,15 +23,9 @@ fn main() {
     check_number(api, "/clauses/000/outcomes?counterparty={counterparty}", ["totals", "deals"], 2)
   }
 
-  _ = api.post("/deals/b-0/drafts", :json(`{"number":2,"side":"theirs","positions":{"000":"001"}}`))
-  _ = api.request("/deals/b-0", web.Request { method: "PUT", body: :json(details("O’Neil")) })
-
-  opening = web.Request { method: "POST", body: :json(details("O’Neil")) }
-  :response(response) = api.send("/deals", opening) else panic("the server didn't answer")
-  message = json.parse(response.body).at("message").text()
-  if response.status != 409 or message != "This deal is already open, as a-0." {
-    panic("a duplicate got {response.status}: {message}")
-  }
-
-  built.stop(server)
+  post_draft(api, "b-0", 2, "theirs", ["000"], "001")
+  curly = deal_body("Made up", "O’Neil", value: 7)
+  put(api, "/deals/b-0", curly)
+  check_duplicate(api, "POST", "/deals", curly, "a-0")
+  stop(server)
 }
