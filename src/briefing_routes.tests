@@ -13,9 +13,9 @@ fn play(lawyer: TestClient, story: Str, ending: Str? = none, kind: Str = "saas")
   negotiate(lawyer, lines.map(line => line[..]), ending, kind)
 }
 
-data Firm { root: TestClient, lee: TestClient, mine: Text, p: Text, q: Text }
+data FiveDeals { root: TestClient, lee: TestClient, mine: Text, p: Text, q: Text }
 
-fn with_five_deals(scene: fn(Firm)) {
+fn with_five_deals(scene: fn(FiveDeals)) {
   with_firm(root => {
     lee = hire(root, "lee").client
     mine = play(lee, "ours aa, theirs dd")
@@ -23,11 +23,13 @@ fn with_five_deals(scene: fn(Firm)) {
     q = play(root, "ours aa, theirs dd, ours aa, theirs dd", "abandon")
     _ = play(root, "ours aa, theirs dd, ours aa, theirs cd, ours cd", "sign")
     _ = play(root, "theirs dd, ours aa, theirs cc")
-    scene(Firm { root, lee, mine, p, q })
+    scene(FiveDeals { root, lee, mine, p, q })
   })
 }
 
-fn Firm.briefing(self, query: Str = "") -> Reply { @lee.get("/deals/{@mine}/briefing?{query}") }
+fn FiveDeals.briefing(self, query: Str = "") -> Reply {
+  @lee.get("/deals/{@mine}/briefing?{query}")
+}
 
 // A clause on one line, such as "cap a/d: 4 deals, 1 with no turn; a hold 2; b concession 1".
 fn outline(briefing: Reply) -> List<Text> {

@@ -1,5 +1,5 @@
 // A plain model of what the server should reply, written from README.md and NOTES.md. It calls none
-// of the server's code. model_scenes.tests compares the two.
+// of the server's code. model_reports.tests and model_duplicates.tests compare the two.
 import json { Json }
 
 pub const clause_ids: List<Text> = ["audit", "cap", "law"]
