@@ -1,15 +1,16 @@
-// Briefs a lawyer on a whole deal before our next turn.
+// Briefs a lawyer on a whole deal before our next turn. evidence.stet says how the parts fit.
 import json { Json }
 import server/http { Request, SignedIn }
 import server/verbs { Verbs }
+import ./courses { Course }
 import ./deal_routes { Summary, summary }
 import ./deals { Deal }
 import ./draft_routes { to_error }
 import ./drafts { Standing, latest_match, standing }
-import ./evidence { Evidence, Point, courses_in, signed_after }
+import ./evidence { ClauseEvidence, Evidence, courses_in, signed_after }
 import ./moves { stood_after }
-import ./offers { Offer }
-import ./options { Course, Option, are_options_of, options_among }
+import ./offers { Offer, best_offers }
+import ./options { Option, are_options_of, options_among }
 import ./playbook { Clause }
 import ./similar { Similar }
 import ./state { database, State }
@@ -60,7 +61,7 @@ pub fn briefing(state: State, viewer: SignedIn<Text>, deal: Str, similar: Simila
   // The offers take nothing from my own deal, apart from where its clauses stand.
   claim if succeeds and state.deal_for(viewer.id, deal) is some(own) {
     blank = Evidence(unsettled_in(own), state.playbook())
-    result.offers == blank.with_all(others).chances.best_offers()
+    result.offers == best_offers(blank.with_all(others).chances)
   }
 
   // No precedent is missing from the options, or is in two of them.
@@ -86,13 +87,13 @@ pub fn briefing(state: State, viewer: SignedIn<Text>, deal: Str, similar: Simila
   unsettled = unsettled_in(own)
   start = Evidence(unsettled, state.playbook())
   evidence = gather(state, viewer, deal, similar, start)
-  prove every at, point in evidence.points {
-    (point.clause, point.today) == unsettled[at]
-      and point.courses.items() == courses_in(others, point.clause, point.today)
+  prove every at, found in evidence.clauses {
+    (found.clause, found.today) == unsettled[at]
+      and found.courses.items() == courses_in(others, found.clause, found.today)
   }
 
-  clauses = evidence.points.map(point => clause_briefing(point, state.raised_clause(point.clause)))
-  Briefing { deal: summary(deal, own), similar, clauses, offers: evidence.chances.best_offers() }
+  clauses = evidence.clauses.map(found => clause_briefing(found, state.raised_clause(found.clause)))
+  Briefing { deal: summary(deal, own), similar, clauses, offers: best_offers(evidence.chances) }
 }
 
 // Each clause that's been raised and isn't settled, with where it stands.
@@ -147,12 +148,12 @@ spec fn ClauseBriefing.is_of(
     and @no_turn == courses.count(course => course.choice is none)
 }
 
-fn clause_briefing(point: Point, ranked: Clause) -> ClauseBriefing {
-  require point.courses.ranks == ranked.ranks()
-  claim result.is_of(point.clause, point.today, point.courses.items(), ranked)
+fn clause_briefing(found: ClauseEvidence, ranked: Clause) -> ClauseBriefing {
+  require found.courses.ranks == ranked.ranks()
+  claim result.is_of(found.clause, found.today, found.courses.items(), ranked)
   claim result.options.sum(option => option.totals.deals) + result.no_turn == result.totals.deals
 
-  (clause, today, courses) = (point.clause, point.today, point.courses.list())
+  (clause, today, courses) = (found.clause, found.today, found.courses.list())
   ClauseBriefing {
     clause,
     ours: today.ours,

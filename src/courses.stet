@@ -1,95 +1,88 @@
-// One clause's precedents, at a few bytes each. A briefing holds those of all its clauses at once,
-// and with their positions as text, a million wouldn't fit in one request's memory.
-import ./deals { Outcome }
-import ./options { Choice, Course }
-import ./playbook { Ranks, rank_of }
-import ./totals { Case }
+// Finds what we did in a precedent, when our turn came with the clause standing as it does today.
+import ./deals { Deal }
+import ./drafts { Draft, Side, Standing, rounds }
+import ./moves { stood_after }
+import ./precedents { arrival_in, case_since, precedent_in }
+import ./totals { Case, rounds_from }
 
-// A clause has up to 50 positions, and a deal up to 100 rounds.
-type Rank = u8
-type Rounds = u8
+// Where a turn of ours left us, and the rounds from that turn's to the clause's last move.
+pub data Choice { position: Text, rounds_to_settle: Int }
 
-type PackedOutcome = agreed(Rank) | unfinished | abandoned
+// A precedent, with our choice in the first turn that began as the clause stands today, if any did.
+pub data Course { case: Case, choice: Choice? }
 
-data PackedChoice { rank: Rank, rounds_to_settle: Rounds }
-
-data Packed {
-  outcome: PackedOutcome,
-  our_opening: Rank?,
-  their_opening: Rank?,
-  rounds_to_settle: Rounds,
-  rounds_in_deal: Rounds,
-  choice: PackedChoice?,
+// Whether the draft at this index begins a turn of ours, with the clause standing as it does today.
+spec fn is_turn_from(drafts: [Draft], at: Int, clause: Str, today: Standing) -> Bool {
+  drafts.get(at)?.side == Side.ours
+    and drafts.get(at - 1)?.side != Side.ours
+    and stood_after(drafts, at, clause) == today
 }
 
-spec fn Packed.is_within(self, ranks: Ranks) -> Bool {
-  (@outcome is not :agreed(agreed) or agreed < ranks.size)
-    and (@our_opening is not some(ours) or ours < ranks.size)
-    and (@their_opening is not some(theirs) or theirs < ranks.size)
-    and (@choice is not some(choice) or choice.rank < ranks.size)
+spec fn first_start(drafts: [Draft], clause: Str, today: Standing) -> Int? {
+  range_list(0, drafts.size).first_where(at => is_turn_from(drafts, at, clause, today))
 }
 
-pub type Courses { pub readonly ranks: Ranks, packed: List<Packed> = [] }
-  claim every one in @packed { one.is_within(@ranks) }
+// How many drafts had been sent by the end of our turn that has the draft at this index.
+spec fn sent_by_end(drafts: [Draft], at: Int) -> Int {
+  decreases drafts.size - at
 
-pub fn Courses.new(ranks: Ranks) -> Courses { Courses { ranks } }
-
-pub spec fn Courses.items(self) -> [Course] { @packed.map(one => unpack(one, @ranks)) }
-
-pub fn Courses.push(edit self, course: Course) {
-  claim @items() == (old self).items() + [course] and @ranks == old @ranks
-
-  @packed.push(pack(course, @ranks))
+  if drafts.get(at)?.side == Side.ours { sent_by_end(drafts, at + 1) } else { at }
 }
 
-pub fn Courses.list(self) -> List<Course> {
-  claim result == @items()
-  claim every course in result {
-    course.choice is not some(choice) or @ranks.has(choice.position)
+pub spec fn choice_for(deal: Deal, clause: Str, today: Standing) -> Choice? {
+  start = try first_start(deal.drafts, clause, today)
+  position = try stood_after(deal.drafts, sent_by_end(deal.drafts, start), clause).ours
+  Choice { position, rounds_to_settle: rounds_from(start + 1, deal, clause) }
+}
+
+pub spec fn course_for(deal: Deal, clause: Str, today: Standing) -> Course {
+  Course { case: case_since(deal, clause, today), choice: choice_for(deal, clause, today) }
+}
+
+// Returns none if the deal isn't a precedent.
+pub fn course_in(deal: Deal, clause: Str, today: Standing) -> Course? {
+  claim (result is not none) == (arrival_in(deal, clause, today) is not none)
+  claim if result is some(course) { course == course_for(deal, clause, today) }
+
+  found = try precedent_in(deal, clause, today)
+  start = first_turn_from(deal.drafts, clause, today)
+    else return Course { case: found.case, choice: none }
+
+  position = deal.drafts[end_of_turn(deal.drafts, start)].position_on(clause)
+  rounds_to_settle = if found.later_moves.last() is some(last) and last.draft > start {
+    last.round - rounds(deal.drafts)[start] + 1
+  } else {
+    0
   }
 
-  @packed.map(one => unpack(one, @ranks))
+  Course { case: found.case, choice: Choice { position, rounds_to_settle } }
 }
 
-fn pack(course: Course, ranks: Ranks) -> Packed {
-  claim result.is_within(ranks) and unpack(result, ranks) == course
+// The index of the draft that begins our first turn from that standing.
+fn first_turn_from(drafts: [Draft], clause: Str, today: Standing) -> Size? {
+  claim result == first_start(drafts, clause, today)
 
-  Case { outcome, our_opening, their_opening, rounds_to_settle, rounds_in_deal } = course.case
-  Packed {
-    outcome: match outcome {
-      :agreed(position) => :agreed(u8(rank_of(ranks, position)))
-      :unfinished => :unfinished
-      :abandoned => :abandoned
-    },
-    our_opening: our_opening.map(position => u8(rank_of(ranks, position))),
-    their_opening: their_opening.map(position => u8(rank_of(ranks, position))),
-    rounds_to_settle: u8(rounds_to_settle),
-    rounds_in_deal: u8(rounds_in_deal),
-    choice: course.choice.map(choice => PackedChoice {
-      rank: u8(rank_of(ranks, choice.position)),
-      rounds_to_settle: u8(choice.rounds_to_settle),
-    }),
+  var before = Standing {}
+  for at, draft in drafts {
+    invariant before == stood_after(drafts, at, clause)
+    invariant every earlier in 0..at { not is_turn_from(drafts, earlier, clause, today) }
+
+    begins_our_turn = draft.side is :ours and drafts.get(at - 1)?.side != draft.side
+    if begins_our_turn and before == today { return at }
+    if draft.positions.get(clause) is some(position) { before = before.after(draft.side, position) }
   }
+
+  none
 }
 
-fn unpack(packed: Packed, ranks: Ranks) -> Course {
-  outcome: Outcome = match packed.outcome {
-    :agreed(rank) => :agreed(ranks[rank])
-    :unfinished => :unfinished
-    :abandoned => :abandoned
+// The index of the last draft in our turn.
+fn end_of_turn(drafts: [Draft], start: Size) -> Size {
+  claim if drafts.get(start)?.side == Side.ours {
+    result + 1 == sent_by_end(drafts, start) and drafts.get(result)?.side == Side.ours
   }
 
-  Course {
-    case: Case {
-      outcome,
-      our_opening: packed.our_opening.map(rank => ranks[rank]),
-      their_opening: packed.their_opening.map(rank => ranks[rank]),
-      rounds_to_settle: packed.rounds_to_settle,
-      rounds_in_deal: packed.rounds_in_deal,
-    },
-    choice: packed.choice.map(choice => Choice {
-      position: ranks[choice.rank],
-      rounds_to_settle: choice.rounds_to_settle,
-    }),
-  }
+  var end = start
+  while drafts.get(end + 1)?.side == Side.ours { end += 1 }
+
+  end
 }

@@ -1,34 +1,45 @@
-// What other deals show about the clauses that one deal hasn't settled.
-import ./chances { Dispute }
-import ./courses { Courses }
+// What other deals show about the clauses that one deal hasn't settled, for its briefing.
+//
+// Each of the other deals adds to it in two ways.
+//
+// For each unsettled clause, it may add a course. These three build on each other:
+// - A `Case` (totals.stet) is how a clause opened and ended in one deal. Every total counts cases.
+// - A `Precedent` (precedents.stet) is the case of a deal that once stood where ours does today.
+// - A `Course` (courses.stet) is a precedent's case, with the `Choice` that we made from there.
+// A `ClauseEvidence` holds one clause's courses, and options.stet groups them by their choice.
+//
+// For each pair of disputed clauses, it may add to the `Chances` (chances.stet), from which
+// offers.stet picks what to offer.
+import ./chances { Chances, Dispute }
+import ./courses { Course, choice_for, course_for, course_in }
 import ./deals { Deal }
 import ./drafts { Standing, latest_match }
-import ./offers { Chances }
-import ./options { Course, choice_for, chose, course_for, course_in }
+import ./options { chose }
+import ./packed_courses { PackedCourses }
 import ./playbook { Playbook, ranks_of }
 import ./precedents { arrival_in }
 
-// A clause that's been raised and isn't settled, with its precedents.
-pub data Point { clause: Text, today: Standing, courses: Courses }
+// A clause that's been raised and isn't settled, with its precedents' courses.
+pub data ClauseEvidence { clause: Text, today: Standing, courses: PackedCourses }
 
-pub data Evidence { points: List<Point>, chances: Chances }
+pub data Evidence { clauses: List<ClauseEvidence>, chances: Chances }
 
 // It's given only where the clauses stand, so the deal that's being briefed can't be evidence.
 pub fn Evidence.new(unsettled: [(Text, Standing)], playbook: Playbook) -> Evidence {
-  claim result.points.size == unsettled.size and every at, point in result.points {
-    (point.clause, point.today) == unsettled[at]
-      and playbook.get(point.clause) == point.courses.ranks
-      and point.courses.items().size == 0
+  claim result.clauses.size == unsettled.size and every at, found in result.clauses {
+    (found.clause, found.today) == unsettled[at]
+      and playbook.get(found.clause) == found.courses.ranks
+      and found.courses.items().size == 0
   }
 
-  points = unsettled.map(((clause, today)) => {
-    Point { clause, today, courses: Courses(ranks_of(playbook, clause)) }
+  clauses = unsettled.map(((clause, today)) => {
+    ClauseEvidence { clause, today, courses: PackedCourses(ranks_of(playbook, clause)) }
   })
 
-  disputes = points
-    .filter(point => point.today.is_in_dispute())
-    .map(point => Dispute { clause: point.clause, ranks: point.courses.ranks })
-  Evidence { points, chances: Chances(disputes) }
+  disputes = clauses
+    .filter(found => found.today.is_in_dispute())
+    .map(found => Dispute { clause: found.clause, ranks: found.courses.ranks })
+  Evidence { clauses, chances: Chances(disputes) }
 }
 
 // One course for each deal in which the clause once stood as it does today.
@@ -52,17 +63,17 @@ pub spec fn signed_after(deals: [Deal], clause: Str, today: Standing, position: 
   signed_after(deals[..deals.size - 1], clause, today, position) + Int(is_counted)
 }
 
-spec fn Point.adds_to(self, earlier: Point, deals: [Deal]) -> Bool {
+spec fn ClauseEvidence.adds_to(self, earlier: ClauseEvidence, deals: [Deal]) -> Bool {
   @clause == earlier.clause
     and @today == earlier.today
     and @courses.ranks == earlier.courses.ranks
     and @courses.items() == earlier.courses.items() + courses_in(deals, @clause, @today)
 }
 
-// Whether it has the same points as `earlier`, with these deals' courses added.
+// Whether it has the same clauses as `earlier`, with these deals' courses added.
 pub spec fn Evidence.adds_to(self, earlier: Evidence, deals: [Deal]) -> Bool {
-  @points.size == earlier.points.size
-    and every at, point in @points { point.adds_to(earlier.points[at], deals) }
+  @clauses.size == earlier.clauses.size
+    and every at, found in @clauses { found.adds_to(earlier.clauses[at], deals) }
 }
 
 // This returns the evidence instead of editing it, so that `with_all` can call it.
@@ -71,8 +82,8 @@ pub fn Evidence.with_deal(take self, deal: Deal) -> Evidence {
 
   var evidence = self
   evidence.chances.add(deal.drafts)
-  for edit point in evidence.points {
-    if course_in(deal, point.clause, point.today) is some(course) { point.courses.push(course) }
+  for edit found in evidence.clauses {
+    if course_in(deal, found.clause, found.today) is some(course) { found.courses.push(course) }
   }
 
   evidence

@@ -1,3 +1,4 @@
+import ./chances { Dispute }
 import ./samples { exchange, four_positions }
 
 test "extra rounds what holding would have won up" {
@@ -23,7 +24,7 @@ fn offers_over(deals: List<(List<Str>, List<Str>)>) -> List<Text> {
     found.add(exchange([opening[0], opening[1], ours, theirs]))
   }
 
-  found.best_offers().map(offer => "{offer.give} for {offer.get}: {offer.extra}")
+  best_offers(found).map(offer => "{offer.give} for {offer.get}: {offer.extra}")
 }
 
 test "a clause that they give up anyway isn't worth an offer" {
