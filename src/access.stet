@@ -2,11 +2,11 @@
 // asking, and to someone who is barred from a deal, it's as if that deal didn't exist.
 part of state
 
-fn State.is_barred(self, member: Str, deal: Str) -> Bool {
+fn State.is_barred(self, member: Str, deal_id: Str) -> Bool {
   // The rules and the claims call this too, so only this claim would notice a mistake in it.
-  claim result == (@bars.row((deal, member)) is not none)
+  claim result == (@bars.row((deal_id, member)) is not none)
 
-  @bars.has((deal, member))
+  @bars.has((deal_id, member))
 }
 
 // Unlike `visible_deal`, this doesn't copy the deal, which a full store may have no memory for.
@@ -61,21 +61,21 @@ pub fn State.visible_ids(self, viewer: SignedIn<Text>) -> List<Text> {
 }
 
 // Each barred member's id, with their bar.
-pub fn State.bars_on(self, viewer: SignedIn<Text>, deal: Str) -> List<(Text, Bar)> {
-  @check_visible(viewer.id, deal)
-  @bar_rows(deal)
+pub fn State.bars_on(self, viewer: SignedIn<Text>, deal_id: Str) -> List<(Text, Bar)> {
+  @check_visible(viewer.id, deal_id)
+  @bar_rows(deal_id)
 }
 
-fn State.bar_rows(self, deal: Str) -> List<(Text, Bar)> {
+fn State.bar_rows(self, deal_id: Str) -> List<(Text, Bar)> {
   claim result.strictly_sorted((a, b) => a.0 < b.0)
   claim every member: Text {
     every bar: Bar {
-      result.has((member, bar)) == (@bars.row((deal, member)) == bar)
+      result.has((member, bar)) == (@bars.row((deal_id, member)) == bar)
     }
   }
 
-  keys = @bars.keys_in(:under(deal))
-  prove every key in keys { key.0 == deal }
+  keys = @bars.keys_in(:under(deal_id))
+  prove every key in keys { key.0 == deal_id }
 
   keys.map(key => (key.1, @bars.get(key) else panic("the key was just found")))
 }
@@ -107,9 +107,9 @@ fn duplicate_of(id: Str, had_bars: Bool = false) -> error.Error {
 }
 
 // Whether every bar is as it was, apart from this member's on this deal.
-spec fn State.has_other_bars_of(self, earlier: State, deal: Str, member: Str) -> Bool {
+spec fn State.has_other_bars_of(self, earlier: State, deal_id: Str, member: Str) -> Bool {
   every key: (Text, Text) {
-    (key.0 == deal and key.1 == member) or @bars.row(key) == earlier.bars.row(key)
+    (key.0 == deal_id and key.1 == member) or @bars.row(key) == earlier.bars.row(key)
   }
 }
 
@@ -147,9 +147,9 @@ pub fn State.add_deal(edit self, tx: Tx, details: Details, barred: [Text]) -> Te
   id
 }
 
-fn State.is_seen_by_partner(self, tx: Tx, deal: Str) -> Bool {
+fn State.is_seen_by_partner(self, tx: Tx, deal_id: Str) -> Bool {
   tx.members.list().items.any(member => {
-    member.role >= Role.partner.level and not member.disabled and not @is_barred(member.id, deal)
+    member.role >= Role.partner.level and not member.disabled and not @is_barred(member.id, deal_id)
   })
 }
 
@@ -198,19 +198,19 @@ pub fn State.correct_deal(edit self, tx: Tx, id: Str, correction: Correction) ->
   @change_deal(tx, id, stored => stored.details = details)
 }
 
-pub fn State.add_bar(edit self, edit tx: Tx, deal: Str, member: Str) {
-  claim if succeeds { @bars.row((deal, member)) is not none }
-  claim @has_other_bars_of(old self, deal, member)
+pub fn State.add_bar(edit self, edit tx: Tx, deal_id: Str, member: Str) {
+  claim if succeeds { @bars.row((deal_id, member)) is not none }
+  claim @has_other_bars_of(old self, deal_id, member)
 
-  @check_visible(tx.user_id, deal)
+  @check_visible(tx.user_id, deal_id)
   tx.allow_when_full()  // A full store still serves reads, so a bar can't wait for room.
 
   // A repeat of one of their earlier writes would otherwise get its stored reply.
-  if not @is_barred(member, deal) { tx.withhold_stored_responses(member) }
-  @insert_bar(tx, deal, member)
+  if not @is_barred(member, deal_id) { tx.withhold_stored_responses(member) }
+  @insert_bar(tx, deal_id, member)
 }
 
-fn State.insert_bar(edit self, tx: Tx, deal: Str, member: Str) {
+fn State.insert_bar(edit self, tx: Tx, deal_id: Str, member: Str) {
   if tx.members.get(member) is none {
     fail error.bad_request("There's no such member.", code: "unknown_member")
   }
@@ -220,14 +220,14 @@ fn State.insert_bar(edit self, tx: Tx, deal: Str, member: Str) {
     fail error.conflict("You can't bar yourself.", code: "own_bar")
   }
 
-  if @is_barred(member, deal) { return }
-  @bars.insert((deal, member), Bar { set_by: tx.user_id, set_at: tx.now })
+  if @is_barred(member, deal_id) { return }
+  @bars.insert((deal_id, member), Bar { set_by: tx.user_id, set_at: tx.now })
 }
 
-pub fn State.lift_bar(edit self, tx: Tx, deal: Str, member: Str) {
-  claim if succeeds { @bars.row((deal, member)) is none }
-  claim @has_other_bars_of(old self, deal, member)
+pub fn State.lift_bar(edit self, tx: Tx, deal_id: Str, member: Str) {
+  claim if succeeds { @bars.row((deal_id, member)) is none }
+  claim @has_other_bars_of(old self, deal_id, member)
 
-  @check_visible(tx.user_id, deal)
-  @bars.remove((deal, member))
+  @check_visible(tx.user_id, deal_id)
+  @bars.remove((deal_id, member))
 }

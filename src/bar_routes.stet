@@ -21,8 +21,8 @@ fn list(partner: Partner, deal: Str) -> BarList {
   bar_list(database.state().value, partner.caller, deal)
 }
 
-pub fn bar_list(state: State, viewer: SignedIn<Text>, deal: Str) -> BarList {
-  bars = state.bars_on(viewer, deal)
+pub fn bar_list(state: State, viewer: SignedIn<Text>, deal_id: Str) -> BarList {
+  bars = state.bars_on(viewer, deal_id)
   BarList {
     bars: bars.map(((member, bar)) => BarView { member, set_by: bar.set_by, set_at: bar.set_at }),
   }

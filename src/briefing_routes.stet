@@ -47,19 +47,19 @@ spec fn others_among(seen: [(Text, Deal)], own_id: Str, similar: Similar) -> [De
     .map(((_, deal)) => deal)
 }
 
-pub fn briefing(state: State, viewer: SignedIn<Text>, deal: Str, similar: Similar) -> Briefing {
-  spec others = others_among(state.seen_by(viewer.id), deal, similar)
-  claim succeeds == (state.deal_for(viewer.id, deal) is some(own) and own.status is :open)
-  claim if succeeds and state.deal_for(viewer.id, deal) is some(own) {
+pub fn briefing(state: State, viewer: SignedIn<Text>, deal_id: Str, similar: Similar) -> Briefing {
+  spec others = others_among(state.seen_by(viewer.id), deal_id, similar)
+  claim succeeds == (state.deal_for(viewer.id, deal_id) is some(own) and own.status is :open)
+  claim if succeeds and state.deal_for(viewer.id, deal_id) is some(own) {
     result.clauses.size == unsettled_in(own).size and every at, shown in result.clauses {
-      (clause, today) = unsettled_in(own)[at]
-      state.clauses.row(clause) is some(ranked)
-        and shown.is_of(clause, today, courses_in(others, clause, today), ranked)
+      (clause_id, today) = unsettled_in(own)[at]
+      state.clauses.row(clause_id) is some(clause)
+        and shown.is_of(clause_id, today, courses_in(others, clause_id, today), clause)
     }
   }
 
   // The offers take nothing from my own deal, apart from where its clauses stand.
-  claim if succeeds and state.deal_for(viewer.id, deal) is some(own) {
+  claim if succeeds and state.deal_for(viewer.id, deal_id) is some(own) {
     blank = Evidence(unsettled_in(own), state.playbook())
     result.offers == best_offers(blank.with_all(others).chances)
   }
@@ -81,30 +81,32 @@ pub fn briefing(state: State, viewer: SignedIn<Text>, deal: Str, similar: Simila
     }
   }
 
-  own = state.deal(viewer, deal)
+  own = state.deal(viewer, deal_id)
   if own.status is not :open { fail to_error(:closed) }
 
   unsettled = unsettled_in(own)
   start = Evidence(unsettled, state.playbook())
-  evidence = gather(state, viewer, deal, similar, start)
+  evidence = gather(state, viewer, deal_id, similar, start)
   prove every at, found in evidence.clauses {
-    (found.clause, found.today) == unsettled[at]
-      and found.courses.items() == courses_in(others, found.clause, found.today)
+    (found.clause_id, found.today) == unsettled[at]
+      and found.courses.items() == courses_in(others, found.clause_id, found.today)
   }
 
-  clauses = evidence.clauses.map(found => clause_briefing(found, state.raised_clause(found.clause)))
-  Briefing { deal: summary(deal, own), similar, clauses, offers: best_offers(evidence.chances) }
+  clauses =
+    evidence.clauses.map(found => { clause_briefing(found, state.raised_clause(found.clause_id)) })
+
+  Briefing { deal: summary(deal_id, own), similar, clauses, offers: best_offers(evidence.chances) }
 }
 
 // Each clause that's been raised and isn't settled, with where it stands.
 fn unsettled_in(deal: Deal) -> List<(Text, Standing)> {
   claim result == deal.clause_ids()
-    .filter(clause => not latest_match(deal.drafts, clause))
-    .map(clause => (clause, stood_after(deal.drafts, deal.drafts.size, clause)))
+    .filter(id => not latest_match(deal.drafts, id))
+    .map(id => (id, stood_after(deal.drafts, deal.drafts.size, id)))
 
   deal.clause_ids()
-    .filter(clause => not standing(deal.drafts, clause).is_settled())
-    .map(clause => (clause, standing(deal.drafts, clause)))
+    .filter(id => not standing(deal.drafts, id).is_settled())
+    .map(id => (id, standing(deal.drafts, id)))
 }
 
 // Each deal is fetched once for all of the clauses, since fetching it for each is much slower.
@@ -135,31 +137,31 @@ fn gather(
 
 spec fn ClauseBriefing.is_of(
   self,
-  clause: Str,
+  clause_id: Str,
   today: Standing,
   courses: [Course],
-  ranked: Clause,
+  clause: Clause,
 ) -> Bool {
-  @clause == clause
+  @clause == clause_id
     and @ours == today.ours
     and @theirs == today.theirs
-    and @totals.is_of(courses.map(course => course.case), ranked)
-    and are_options_of(@options, courses, ranked)
+    and @totals.is_of(courses.map(course => course.case), clause)
+    and are_options_of(@options, courses, clause)
     and @no_turn == courses.count(course => course.choice is none)
 }
 
-fn clause_briefing(found: ClauseEvidence, ranked: Clause) -> ClauseBriefing {
-  require found.courses.ranks == ranked.ranks()
-  claim result.is_of(found.clause, found.today, found.courses.items(), ranked)
+fn clause_briefing(found: ClauseEvidence, clause: Clause) -> ClauseBriefing {
+  require found.courses.ranks == clause.ranks()
+  claim result.is_of(found.clause_id, found.today, found.courses.items(), clause)
   claim result.options.sum(option => option.totals.deals) + result.no_turn == result.totals.deals
 
-  (clause, today, courses) = (found.clause, found.today, found.courses.list())
+  (today, courses) = (found.today, found.courses.list())
   ClauseBriefing {
-    clause,
+    clause: found.clause_id,
     ours: today.ours,
     theirs: today.theirs,
-    totals: tally(courses.map(course => course.case), ranked),
-    options: options_among(courses, ranked, today),
+    totals: tally(courses.map(course => course.case), clause),
+    options: options_among(courses, clause, today),
     no_turn: courses.count(course => course.choice is none),
   }
 }

@@ -5,7 +5,7 @@ import ./playbook { Ranks }
 import ./turns { Stance, later_turns }
 
 // A clause that's in dispute in the deal that's being briefed.
-pub data Dispute { clause: Text, ranks: Ranks }
+pub data Dispute { clause_id: Text, ranks: Ranks }
 
 // A turn of ours and their answer, each with its stance on every dispute, in the same order. It's a
 // chance for each pair in which neither stance is `undisputed`.
@@ -19,8 +19,8 @@ fn exchanges_in(drafts: [Draft], disputes: [Dispute]) -> List<Exchange> {
     if turn.side() is not :ours { continue }
     answer = turns.get(at + 1) else break
     exchanges.push(Exchange {
-      ours: disputes.map(dispute => turn.stance(dispute.clause, dispute.ranks)),
-      theirs: disputes.map(dispute => answer.stance(dispute.clause, dispute.ranks)),
+      ours: disputes.map(dispute => turn.stance(dispute.clause_id, dispute.ranks)),
+      theirs: disputes.map(dispute => answer.stance(dispute.clause_id, dispute.ranks)),
     })
   }
 

@@ -2,7 +2,7 @@ import ./samples { exchange, four_positions }
 
 // Each exchange as our stances on cap and law, and then theirs.
 fn stances(lines: List<Str>) -> List<Text> {
-  disputes = ["cap", "law"].map(clause => Dispute { clause, ranks: four_positions().ranks() })
+  disputes = ["cap", "law"].map(clause_id => Dispute { clause_id, ranks: four_positions().ranks() })
   exchanges_in(exchange(lines), disputes).map(one => {
     "{one.ours[0].name} {one.ours[1].name}, {one.theirs[0].name} {one.theirs[1].name}"
   })

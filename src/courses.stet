@@ -12,14 +12,14 @@ pub data Choice { position: Text, rounds_to_settle: Int }
 pub data Course { case: Case, choice: Choice? }
 
 // Whether the draft at this index begins a turn of ours, with the clause standing as it does today.
-spec fn is_turn_from(drafts: [Draft], at: Int, clause: Str, today: Standing) -> Bool {
+spec fn is_turn_from(drafts: [Draft], at: Int, clause_id: Str, today: Standing) -> Bool {
   drafts.get(at)?.side == Side.ours
     and drafts.get(at - 1)?.side != Side.ours
-    and stood_after(drafts, at, clause) == today
+    and stood_after(drafts, at, clause_id) == today
 }
 
-spec fn first_start(drafts: [Draft], clause: Str, today: Standing) -> Int? {
-  range_list(0, drafts.size).first_where(at => is_turn_from(drafts, at, clause, today))
+spec fn first_start(drafts: [Draft], clause_id: Str, today: Standing) -> Int? {
+  range_list(0, drafts.size).first_where(at => is_turn_from(drafts, at, clause_id, today))
 }
 
 // How many drafts had been sent by the end of our turn that has the draft at this index.
@@ -29,26 +29,26 @@ spec fn sent_by_end(drafts: [Draft], at: Int) -> Int {
   if drafts.get(at)?.side == Side.ours { sent_by_end(drafts, at + 1) } else { at }
 }
 
-pub spec fn choice_for(deal: Deal, clause: Str, today: Standing) -> Choice? {
-  start = try first_start(deal.drafts, clause, today)
-  position = try stood_after(deal.drafts, sent_by_end(deal.drafts, start), clause).ours
-  Choice { position, rounds_to_settle: rounds_from(start + 1, deal, clause) }
+pub spec fn choice_for(deal: Deal, clause_id: Str, today: Standing) -> Choice? {
+  start = try first_start(deal.drafts, clause_id, today)
+  position = try stood_after(deal.drafts, sent_by_end(deal.drafts, start), clause_id).ours
+  Choice { position, rounds_to_settle: rounds_from(start + 1, deal, clause_id) }
 }
 
-pub spec fn course_for(deal: Deal, clause: Str, today: Standing) -> Course {
-  Course { case: case_since(deal, clause, today), choice: choice_for(deal, clause, today) }
+pub spec fn course_for(deal: Deal, clause_id: Str, today: Standing) -> Course {
+  Course { case: case_since(deal, clause_id, today), choice: choice_for(deal, clause_id, today) }
 }
 
 // Returns none if the deal isn't a precedent.
-pub fn course_in(deal: Deal, clause: Str, today: Standing) -> Course? {
-  claim (result is not none) == (arrival_in(deal, clause, today) is not none)
-  claim if result is some(course) { course == course_for(deal, clause, today) }
+pub fn course_in(deal: Deal, clause_id: Str, today: Standing) -> Course? {
+  claim (result is not none) == (arrival_in(deal, clause_id, today) is not none)
+  claim if result is some(course) { course == course_for(deal, clause_id, today) }
 
-  found = try precedent_in(deal, clause, today)
-  start = first_turn_from(deal.drafts, clause, today)
+  found = try precedent_in(deal, clause_id, today)
+  start = first_turn_from(deal.drafts, clause_id, today)
     else return Course { case: found.case, choice: none }
 
-  position = deal.drafts[end_of_turn(deal.drafts, start)].position_on(clause)
+  position = deal.drafts[end_of_turn(deal.drafts, start)].position_on(clause_id)
   rounds_to_settle = if found.later_moves.last() is some(last) and last.draft > start {
     last.round - rounds(deal.drafts)[start] + 1
   } else {
@@ -59,17 +59,19 @@ pub fn course_in(deal: Deal, clause: Str, today: Standing) -> Course? {
 }
 
 // The index of the draft that begins our first turn from that standing.
-fn first_turn_from(drafts: [Draft], clause: Str, today: Standing) -> Size? {
-  claim result == first_start(drafts, clause, today)
+fn first_turn_from(drafts: [Draft], clause_id: Str, today: Standing) -> Size? {
+  claim result == first_start(drafts, clause_id, today)
 
   var before = Standing {}
   for at, draft in drafts {
-    invariant before == stood_after(drafts, at, clause)
-    invariant every earlier in 0..at { not is_turn_from(drafts, earlier, clause, today) }
+    invariant before == stood_after(drafts, at, clause_id)
+    invariant every earlier in 0..at { not is_turn_from(drafts, earlier, clause_id, today) }
 
     begins_our_turn = draft.side is :ours and drafts.get(at - 1)?.side != draft.side
     if begins_our_turn and before == today { return at }
-    if draft.positions.get(clause) is some(position) { before = before.after(draft.side, position) }
+    if draft.positions.get(clause_id) is some(position) {
+      before = before.after(draft.side, position)
+    }
   }
 
   none

@@ -64,8 +64,8 @@ fn show(caller: SignedIn<Text>, deal: Str) -> Summary {
   summary_of(database.state().value, caller, deal)
 }
 
-pub fn summary_of(state: State, viewer: SignedIn<Text>, deal: Str) -> Summary {
-  summary(deal, state.deal(viewer, deal))
+pub fn summary_of(state: State, viewer: SignedIn<Text>, deal_id: Str) -> Summary {
+  summary(deal_id, state.deal(viewer, deal_id))
 }
 
 fn correct(caller: SignedIn<Text>, request: Request, deal: Str, form: Correction) -> Response {

@@ -100,12 +100,13 @@ pub fn Deal.clause_ids(self) -> List<Text> {
   last.positions.map((id, _) => "{id}").sorted()
 }
 
-pub fn Deal.has_raised(self, clause: Str) -> Bool {
+pub fn Deal.has_raised(self, clause_id: Str) -> Bool {
   // The reports' claims call this too, so only this claim would notice a mistake in it.
   claim result
-    == (latest(@drafts, :ours, clause) is not none or latest(@drafts, :theirs, clause) is not none)
+    == (latest(@drafts, :ours, clause_id) is not none
+      or latest(@drafts, :theirs, clause_id) is not none)
 
-  @drafts.any(draft => draft.positions.has(clause))
+  @drafts.any(draft => draft.positions.has(clause_id))
 }
 
 // The poster says which number and version the draft is, so the same post is never added twice.
@@ -192,28 +193,29 @@ pub fn Deal.resume(edit self) {
 
 pub type Outcome = agreed(Text) | unfinished | abandoned
 
-pub spec fn Deal.ending(self, clause: Str) -> Outcome {
+pub spec fn Deal.ending(self, clause_id: Str) -> Outcome {
   if @status is :signed
-      and latest_match(@drafts, clause)
-      and latest(@drafts, :theirs, clause) is some(position) {
+      and latest_match(@drafts, clause_id)
+      and latest(@drafts, :theirs, clause_id) is some(position) {
     return :agreed(position)
   }
 
   if @status is :abandoned { :abandoned } else { :unfinished }
 }
 
-pub fn Deal.outcome(self, clause: Str) -> Outcome {
-  claim result == @ending(clause)
-  claim (result is :agreed(_)) == (@status is :signed and latest_match(@drafts, clause))
+pub fn Deal.outcome(self, clause_id: Str) -> Outcome {
+  claim result == @ending(clause_id)
+  claim (result is :agreed(_)) == (@status is :signed and latest_match(@drafts, clause_id))
   claim (result is :abandoned) == (@status is :abandoned)
 
   // Nothing is reported as agreed that either side's last word didn't say.
   claim if result is :agreed(position) {
-    latest(@drafts, :ours, clause) == position and latest(@drafts, :theirs, clause) == position
+    latest(@drafts, :ours, clause_id) == position
+      and latest(@drafts, :theirs, clause_id) == position
   }
 
   if @status is :abandoned { return :abandoned }
-  last = standing(@drafts, clause)
+  last = standing(@drafts, clause_id)
   if @status is :signed and last.is_settled() and last.ours is some(position) {
     return :agreed(position)
   }

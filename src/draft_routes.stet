@@ -37,8 +37,8 @@ pub fn to_error(refusal: Refusal) -> error.Error {
   }
 }
 
-fn about(clause: Str, failure: error.Error) -> error.Error {
-  error.with_field(failure, "positions.{clause}")
+fn about(clause_id: Str, failure: error.Error) -> error.Error {
+  error.with_field(failure, "positions.{clause_id}")
 }
 
 pub data DraftView is Json {
@@ -60,8 +60,8 @@ fn list(caller: SignedIn<Text>, request: Request, deal: Str) -> DraftList {
   database.read(request, state => draft_list(state, caller, deal))
 }
 
-pub fn draft_list(state: State, viewer: SignedIn<Text>, deal: Str) -> DraftList {
-  drafts_of(state.deal(viewer, deal))
+pub fn draft_list(state: State, viewer: SignedIn<Text>, deal_id: Str) -> DraftList {
+  drafts_of(state.deal(viewer, deal_id))
 }
 
 fn drafts_of(found: Deal) -> DraftList {
@@ -125,14 +125,14 @@ fn resume(partner: Partner, request: Request, deal: Str) -> Response {
 inline fn apply(
   caller: SignedIn<Text>,
   request: Request,
-  deal: Str,
+  deal_id: Str,
   change: pure fn(edit Deal) fails Refusal,
 ) -> Response {
   database.write(request, caller, (state, tx) => {
-    changed = state.change_deal(tx, deal, stored => {
+    changed = state.change_deal(tx, deal_id, stored => {
       change(edit stored) catch refusal { fail to_error(refusal) }
     })
 
-    http.json_of(200, summary(deal, changed))
+    http.json_of(200, summary(deal_id, changed))
   })
 }

@@ -37,24 +37,25 @@ pub fn Standing.is_in_dispute(self) -> Bool {
 }
 
 // The position in the last of a side's drafts that mentions the clause.
-pub spec fn latest(drafts: [Draft], side: Side, clause: Str) -> Text? {
+pub spec fn latest(drafts: [Draft], side: Side, clause_id: Str) -> Text? {
   claim if result is some(position) {
-    any draft in drafts { draft.positions.get(clause) == position }
+    any draft in drafts { draft.positions.get(clause_id) == position }
   }
 
   last = drafts.last() else return none
-  if last.side == side and last.positions.get(clause) is some(position) { return position }
-  latest(drafts[..drafts.size - 1], side, clause)
+  if last.side == side and last.positions.get(clause_id) is some(position) { return position }
+  latest(drafts[..drafts.size - 1], side, clause_id)
 }
 
-pub spec fn latest_match(drafts: [Draft], clause: Str) -> Bool {
-  latest(drafts, :ours, clause) is some(position) and latest(drafts, :theirs, clause) == position
+pub spec fn latest_match(drafts: [Draft], clause_id: Str) -> Bool {
+  latest(drafts, :ours, clause_id) is some(position)
+    and latest(drafts, :theirs, clause_id) == position
 }
 
-pub fn standing(drafts: [Draft], clause: Str) -> Standing {
-  claim result.ours == latest(drafts, :ours, clause)
-  claim result.theirs == latest(drafts, :theirs, clause)
-  claim result.is_settled() == latest_match(drafts, clause)
+pub fn standing(drafts: [Draft], clause_id: Str) -> Standing {
+  claim result.ours == latest(drafts, :ours, clause_id)
+  claim result.theirs == latest(drafts, :theirs, clause_id)
+  claim result.is_settled() == latest_match(drafts, clause_id)
 
   // A side can't settle a clause by itself.
   claim if result.is_settled() { drafts.any(draft => draft.side == :ours) }
@@ -62,10 +63,10 @@ pub fn standing(drafts: [Draft], clause: Str) -> Standing {
 
   var current = Standing {}
   for done, draft in drafts {
-    invariant current.ours == latest(drafts[..done], :ours, clause)
-    invariant current.theirs == latest(drafts[..done], :theirs, clause)
+    invariant current.ours == latest(drafts[..done], :ours, clause_id)
+    invariant current.theirs == latest(drafts[..done], :theirs, clause_id)
 
-    if draft.positions.get(clause) is some(position) {
+    if draft.positions.get(clause_id) is some(position) {
       current = current.after(draft.side, position)
     }
   }
@@ -74,10 +75,10 @@ pub fn standing(drafts: [Draft], clause: Str) -> Standing {
 }
 
 // The position in the first of a side's drafts that mentions the clause.
-pub spec fn earliest(drafts: [Draft], side: Side, clause: Str) -> Text? {
+pub spec fn earliest(drafts: [Draft], side: Side, clause_id: Str) -> Text? {
   last = drafts.last() else return none
-  if earliest(drafts[..drafts.size - 1], side, clause) is some(position) { return position }
-  if last.side == side { last.positions.get(clause) } else { none }
+  if earliest(drafts[..drafts.size - 1], side, clause_id) is some(position) { return position }
+  if last.side == side { last.positions.get(clause_id) } else { none }
 }
 
 // How many turns there have been. Drafts that one side sends in a row are one turn.

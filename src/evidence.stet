@@ -20,54 +20,54 @@ import ./playbook { Playbook, ranks_of }
 import ./precedents { arrival_in }
 
 // A clause that's been raised and isn't settled, with its precedents' courses.
-pub data ClauseEvidence { clause: Text, today: Standing, courses: PackedCourses }
+pub data ClauseEvidence { clause_id: Text, today: Standing, courses: PackedCourses }
 
 pub data Evidence { clauses: List<ClauseEvidence>, chances: Chances }
 
 // It's given only where the clauses stand, so the deal that's being briefed can't be evidence.
 pub fn Evidence.new(unsettled: [(Text, Standing)], playbook: Playbook) -> Evidence {
   claim result.clauses.size == unsettled.size and every at, found in result.clauses {
-    (found.clause, found.today) == unsettled[at]
-      and playbook.get(found.clause) == found.courses.ranks
+    (found.clause_id, found.today) == unsettled[at]
+      and playbook.get(found.clause_id) == found.courses.ranks
       and found.courses.items().size == 0
   }
 
-  clauses = unsettled.map(((clause, today)) => {
-    ClauseEvidence { clause, today, courses: PackedCourses(ranks_of(playbook, clause)) }
+  clauses = unsettled.map(((clause_id, today)) => {
+    ClauseEvidence { clause_id, today, courses: PackedCourses(ranks_of(playbook, clause_id)) }
   })
 
   disputes = clauses
     .filter(found => found.today.is_in_dispute())
-    .map(found => Dispute { clause: found.clause, ranks: found.courses.ranks })
+    .map(found => Dispute { clause_id: found.clause_id, ranks: found.courses.ranks })
   Evidence { clauses, chances: Chances(disputes) }
 }
 
 // One course for each deal in which the clause once stood as it does today.
-pub spec fn courses_in(deals: [Deal], clause: Str, today: Standing) -> [Course] {
+pub spec fn courses_in(deals: [Deal], clause_id: Str, today: Standing) -> [Course] {
   deals
-    .filter(deal => arrival_in(deal, clause, today) is not none)
-    .map(deal => course_for(deal, clause, today))
+    .filter(deal => arrival_in(deal, clause_id, today) is not none)
+    .map(deal => course_for(deal, clause_id, today))
 }
 
 // How many precedents in which we chose this position were signed, with the clause settled.
-pub spec fn signed_after(deals: [Deal], clause: Str, today: Standing, position: Str) -> Int {
+pub spec fn signed_after(deals: [Deal], clause_id: Str, today: Standing, position: Str) -> Int {
   claim result
-    == chose(courses_in(deals, clause, today), position).count(one => one.outcome is :agreed(_))
+    == chose(courses_in(deals, clause_id, today), position).count(one => one.outcome is :agreed(_))
 
   last = deals.last() else return 0
   is_counted = last.status is :signed
-    and latest_match(last.drafts, clause)
-    and arrival_in(last, clause, today) is not none
-    and choice_for(last, clause, today) is some(choice)
+    and latest_match(last.drafts, clause_id)
+    and arrival_in(last, clause_id, today) is not none
+    and choice_for(last, clause_id, today) is some(choice)
     and choice.position == position
-  signed_after(deals[..deals.size - 1], clause, today, position) + Int(is_counted)
+  signed_after(deals[..deals.size - 1], clause_id, today, position) + Int(is_counted)
 }
 
 spec fn ClauseEvidence.adds_to(self, earlier: ClauseEvidence, deals: [Deal]) -> Bool {
-  @clause == earlier.clause
+  @clause_id == earlier.clause_id
     and @today == earlier.today
     and @courses.ranks == earlier.courses.ranks
-    and @courses.items() == earlier.courses.items() + courses_in(deals, @clause, @today)
+    and @courses.items() == earlier.courses.items() + courses_in(deals, @clause_id, @today)
 }
 
 // Whether it has the same clauses as `earlier`, with these deals' courses added.
@@ -83,7 +83,7 @@ pub fn Evidence.with_deal(take self, deal: Deal) -> Evidence {
   var evidence = self
   evidence.chances.add(deal.drafts)
   for edit found in evidence.clauses {
-    if course_in(deal, found.clause, found.today) is some(course) { found.courses.push(course) }
+    if course_in(deal, found.clause_id, found.today) is some(course) { found.courses.push(course) }
   }
 
   evidence

@@ -53,15 +53,15 @@ pub data ClauseHistory {
 
 ClauseHistory is Json { writes_null = true }
 
-fn clause_history(deal: Deal, id: Str, ranks: Ranks) -> ClauseHistory {
-  today = standing(deal.drafts, id)
+fn clause_history(deal: Deal, clause_id: Str, ranks: Ranks) -> ClauseHistory {
+  today = standing(deal.drafts, clause_id)
   ClauseHistory {
-    clause: id,
+    clause: clause_id,
     ours: today.ours,
     theirs: today.theirs,
     is_settled: today.is_settled(),
-    outcome: outcome_name(deal.outcome(id)),
-    moves: moves_on(deal.drafts, id).map(move => move_view(ranks, move)),
+    outcome: outcome_name(deal.outcome(clause_id)),
+    moves: moves_on(deal.drafts, clause_id).map(move => move_view(ranks, move)),
   }
 }
 
@@ -71,11 +71,11 @@ fn show(caller: SignedIn<Text>, request: Request, deal: Str) -> History {
   database.read(request, state => history(state, caller, deal))
 }
 
-pub fn history(state: State, viewer: SignedIn<Text>, deal: Str) -> History {
-  (found, playbook) = (state.deal(viewer, deal), state.playbook())
+pub fn history(state: State, viewer: SignedIn<Text>, deal_id: Str) -> History {
+  (deal, playbook) = (state.deal(viewer, deal_id), state.playbook())
   History {
-    deal: summary(deal, found),
-    clauses: found.clause_ids().map(id => clause_history(found, id, ranks_of(playbook, id))),
-    swaps: swaps_in(found.drafts, playbook),
+    deal: summary(deal_id, deal),
+    clauses: deal.clause_ids().map(id => clause_history(deal, id, ranks_of(playbook, id))),
+    swaps: swaps_in(deal.drafts, playbook),
   }
 }

@@ -15,16 +15,16 @@ pub data Move { draft: Int, round: Int, side: Side, before: Standing, position: 
 pub fn Move.after(self) -> Standing { @before.after(@side, @position) }
 
 // Both sides' latest positions, once this many drafts had been sent.
-pub spec fn stood_after(drafts: [Draft], sent: Int, clause: Str) -> Standing {
+pub spec fn stood_after(drafts: [Draft], sent: Int, clause_id: Str) -> Standing {
   if not (0 <= sent <= drafts.size) { return Standing {} }
   Standing {
-    ours: latest(drafts[..sent], :ours, clause),
-    theirs: latest(drafts[..sent], :theirs, clause),
+    ours: latest(drafts[..sent], :ours, clause_id),
+    theirs: latest(drafts[..sent], :theirs, clause_id),
   }
 }
 
 // The numbers of the drafts that changed how the clause stood, among the first `sent`.
-pub spec fn changes(drafts: [Draft], sent: Int, clause: Str) -> [Int] {
+pub spec fn changes(drafts: [Draft], sent: Int, clause_id: Str) -> [Int] {
   decreases sent
   claim every number in result { 1 <= number <= sent }
   claim every j in 0..result.size {
@@ -32,41 +32,42 @@ pub spec fn changes(drafts: [Draft], sent: Int, clause: Str) -> [Int] {
   }
 
   if sent <= 0 { return [] }
-  is_change = stood_after(drafts, sent, clause) != stood_after(drafts, sent - 1, clause)
-  changes(drafts, sent - 1, clause) + if is_change { [sent] } else { [] }
+  is_change = stood_after(drafts, sent, clause_id) != stood_after(drafts, sent - 1, clause_id)
+  changes(drafts, sent - 1, clause_id) + if is_change { [sent] } else { [] }
 }
 
-pub spec fn Move.is_in(self, drafts: [Draft], clause: Str) -> Bool {
+pub spec fn Move.is_in(self, drafts: [Draft], clause_id: Str) -> Bool {
   1 <= @draft <= drafts.size
     and @side == drafts[@draft - 1].side
     and @round == round_of(drafts, @draft)
-    and @before == stood_after(drafts, @draft - 1, clause)
-    and @after() == stood_after(drafts, @draft, clause)
+    and @before == stood_after(drafts, @draft - 1, clause_id)
+    and @after() == stood_after(drafts, @draft, clause_id)
 }
 
 // The moves on one clause, in order. Drafts are numbered from 1.
-pub fn moves_on(drafts: [Draft], clause: Str) -> List<Move> {
-  claim result.map(move => move.draft) == changes(drafts, drafts.size, clause)
-  claim every move in result { move.is_in(drafts, clause) }
+pub fn moves_on(drafts: [Draft], clause_id: Str) -> List<Move> {
+  claim result.map(move => move.draft) == changes(drafts, drafts.size, clause_id)
+  claim every move in result { move.is_in(drafts, clause_id) }
   claim every side: Side {
-    result.first_where(move => move.side == side)?.position == earliest(drafts, side, clause)
+    result.first_where(move => move.side == side)?.position == earliest(drafts, side, clause_id)
   }
 
   var moves = List<Move>(), before = Standing {}
   for at, round in rounds(drafts) {
-    invariant before == stood_after(drafts, at, clause)
-    invariant moves.map(move => move.draft) == changes(drafts, at, clause)
-    invariant every move in moves { move.is_in(drafts, clause) }
+    invariant before == stood_after(drafts, at, clause_id)
+    invariant moves.map(move => move.draft) == changes(drafts, at, clause_id)
+    invariant every move in moves { move.is_in(drafts, clause_id) }
     invariant every one: Side {
-      moves.first_where(move => move.side == one)?.position == earliest(drafts[..at], one, clause)
+      moves.first_where(move => move.side == one)?.position
+        == earliest(drafts[..at], one, clause_id)
     }
 
     invariant every one: Side {
-      (before.of_side(one) is none) == (earliest(drafts[..at], one, clause) is none)
+      (before.of_side(one) is none) == (earliest(drafts[..at], one, clause_id) is none)
     }
 
     side = drafts[at].side
-    position = drafts[at].positions.get(clause) else continue
+    position = drafts[at].positions.get(clause_id) else continue
     if before.of_side(side) == position { continue }
     moves.push(Move { draft: at + 1, round, side, before, position })
     before = before.after(side, position)

@@ -20,8 +20,8 @@ pub fn best_offers(chances: Chances) -> List<Offer> {
       extra = extra_wins(gave, held)
       if extra < 1 { continue }
       offers.push(Offer {
-        give: chances.disputes[give].clause,
-        get: chances.disputes[get].clause,
+        give: chances.disputes[give].clause_id,
+        get: chances.disputes[get].clause_id,
         gave,
         held,
         extra,

@@ -17,7 +17,8 @@ fn line(side: Str, conceded: [Str], to: Str, rest: Str) -> Text {
 
 // Each deal is what we conceded in our second turn, and what they did in their answer.
 fn offers_over(deals: List<(List<Str>, List<Str>)>) -> List<Text> {
-  var found = Chances(clauses.map(clause => Dispute { clause, ranks: four_positions().ranks() }))
+  var found =
+    Chances(clauses.map(clause_id => Dispute { clause_id, ranks: four_positions().ranks() }))
   for (given, gained) in deals {
     opening = [line("ours", [], "b", "a"), line("theirs", [], "c", "d")]
     (ours, theirs) = (line("ours", given, "b", "a"), line("theirs", gained, "c", "d"))

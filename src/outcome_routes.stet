@@ -33,17 +33,22 @@ fn show(partner: Partner, request: Request, clause: ClauseId, similar: Similar) 
 }
 
 // One case for each similar deal that raised the clause.
-pub spec fn cases_in(seen: [(Text, Deal)], id: Str, similar: Similar) -> [Case] {
+pub spec fn cases_in(seen: [(Text, Deal)], clause_id: Str, similar: Similar) -> [Case] {
   seen
-    .filter(((_, deal)) => similar.includes(deal.details) and deal.has_raised(id))
-    .map(((_, deal)) => case_for(deal, id))
+    .filter(((_, deal)) => similar.includes(deal.details) and deal.has_raised(clause_id))
+    .map(((_, deal)) => case_for(deal, clause_id))
 }
 
-pub fn outcomes(state: State, viewer: SignedIn<Text>, id: Str, similar: Similar) -> Outcomes {
+pub fn outcomes(
+  state: State,
+  viewer: SignedIn<Text>,
+  clause_id: Str,
+  similar: Similar,
+) -> Outcomes {
   spec seen = state.seen_by(viewer.id)
-  spec wanted = cases_in(seen, id, similar)
-  claim succeeds == state.clauses.has(id)
-  claim if succeeds and state.clauses.row(id) is some(clause) {
+  spec wanted = cases_in(seen, clause_id, similar)
+  claim succeeds == state.clauses.has(clause_id)
+  claim if succeeds and state.clauses.row(clause_id) is some(clause) {
     result.totals.is_of(wanted, clause)
       and are_openings_of(result.our_openings, wanted, clause, :ours)
       and are_openings_of(result.their_openings, wanted, clause, :theirs)
@@ -52,17 +57,18 @@ pub fn outcomes(state: State, viewer: SignedIn<Text>, id: Str, similar: Similar)
 
   // Each similar deal that raised the clause counts once, and no barred deal counts at all.
   claim if succeeds {
-    result.totals.deals == state.seen_by(viewer.id)
-      .count(((_, deal)) => { similar.includes(deal.details) and deal.has_raised(id) })
+    result.totals.deals == state.seen_by(viewer.id).count(((_, deal)) => {
+      similar.includes(deal.details) and deal.has_raised(clause_id)
+    })
   }
 
   // It counts as agreement only if it was signed with both sides' latest positions the same.
   claim if succeeds {
     result.totals.agreed == state.seen_by(viewer.id).count(((_, deal)) => {
       similar.includes(deal.details)
-        and deal.has_raised(id)
+        and deal.has_raised(clause_id)
         and deal.status is :signed
-        and latest_match(deal.drafts, id)
+        and latest_match(deal.drafts, clause_id)
     })
   }
 
@@ -71,10 +77,10 @@ pub fn outcomes(state: State, viewer: SignedIn<Text>, id: Str, similar: Similar)
     result.totals.agreed_at.sum(row => row.deals) == result.totals.agreed
   }
 
-  clause = error.found(state.clauses.get(id))
-  cases = visible_cases(state, viewer, id, similar)
+  clause = error.found(state.clauses.get(clause_id))
+  cases = visible_cases(state, viewer, clause_id, similar)
   prove if state.is_valid() { are_listed(cases, clause) } by {
-    agreed_positions_are_listed(state, viewer.id, id, clause)
+    agreed_positions_are_listed(state, viewer.id, clause_id, clause)
   }
 
   Outcomes {
@@ -86,18 +92,25 @@ pub fn outcomes(state: State, viewer: SignedIn<Text>, id: Str, similar: Similar)
   }
 }
 
-fn visible_cases(state: State, viewer: SignedIn<Text>, id: Str, similar: Similar) -> List<Case> {
-  claim succeeds and result == cases_in(state.seen_by(viewer.id), id, similar)
+fn visible_cases(
+  state: State,
+  viewer: SignedIn<Text>,
+  clause_id: Str,
+  similar: Similar,
+) -> List<Case> {
+  claim succeeds and result == cases_in(state.seen_by(viewer.id), clause_id, similar)
 
   spec seen = state.seen_by(viewer.id)
   var cases = List<Case>()
   for done, deal_id in state.visible_ids(viewer) {
-    invariant cases == cases_in(seen[..done], id, similar)
+    invariant cases == cases_in(seen[..done], clause_id, similar)
 
     prove seen[done].0 == deal_id
     deal = state.deal(viewer, deal_id)
     prove identical(deal, seen[done].1)
-    if similar.includes(deal.details) and case_of(deal, id) is some(found) { cases.push(found) }
+    if similar.includes(deal.details) and case_of(deal, clause_id) is some(found) {
+      cases.push(found)
+    }
   }
 
   cases

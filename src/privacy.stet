@@ -36,44 +36,44 @@ pub fn deal_list_is_same(
   proof_only(identical(in_a, in_b))
 }
 
-pub fn summary_is_same(a: State, b: State, viewer: SignedIn<Text>, deal: Str) -> ProofOnly<Bool>
+pub fn summary_is_same(a: State, b: State, viewer: SignedIn<Text>, deal_id: Str) -> ProofOnly<Bool>
     fails nothing {
   proved require a.looks_like(b, viewer.id)
   claim result
 
-  in_a = answer(() => deal_routes.summary_of(a, viewer, deal))
-  in_b = answer(() => deal_routes.summary_of(b, viewer, deal))
+  in_a = answer(() => deal_routes.summary_of(a, viewer, deal_id))
+  in_b = answer(() => deal_routes.summary_of(b, viewer, deal_id))
   proof_only(identical(in_a, in_b))
 }
 
-pub fn drafts_are_same(a: State, b: State, viewer: SignedIn<Text>, deal: Str) -> ProofOnly<Bool>
+pub fn drafts_are_same(a: State, b: State, viewer: SignedIn<Text>, deal_id: Str) -> ProofOnly<Bool>
     fails nothing {
   proved require a.looks_like(b, viewer.id)
   claim result
 
-  in_a = answer(() => draft_routes.draft_list(a, viewer, deal))
-  in_b = answer(() => draft_routes.draft_list(b, viewer, deal))
+  in_a = answer(() => draft_routes.draft_list(a, viewer, deal_id))
+  in_b = answer(() => draft_routes.draft_list(b, viewer, deal_id))
   proof_only(identical(in_a, in_b))
 }
 
-pub fn history_is_same(a: State, b: State, viewer: SignedIn<Text>, deal: Str) -> ProofOnly<Bool>
+pub fn history_is_same(a: State, b: State, viewer: SignedIn<Text>, deal_id: Str) -> ProofOnly<Bool>
     fails nothing {
   proved require a.looks_like(b, viewer.id)
   claim result
 
-  in_a = answer(() => history_routes.history(a, viewer, deal))
-  in_b = answer(() => history_routes.history(b, viewer, deal))
+  in_a = answer(() => history_routes.history(a, viewer, deal_id))
+  in_b = answer(() => history_routes.history(b, viewer, deal_id))
   proof_only(identical(in_a, in_b))
 }
 
-pub fn bars_are_same(a: State, b: State, viewer: SignedIn<Text>, deal: Str) -> ProofOnly<Bool>
+pub fn bars_are_same(a: State, b: State, viewer: SignedIn<Text>, deal_id: Str) -> ProofOnly<Bool>
     fails nothing {
   proved require a.looks_like(b, viewer.id)
   claim result
 
-  proof same_bars_are_seen(a, b, viewer.id, deal)
-  in_a = answer(() => bar_routes.bar_list(a, viewer, deal))
-  in_b = answer(() => bar_routes.bar_list(b, viewer, deal))
+  proof same_bars_are_seen(a, b, viewer.id, deal_id)
+  in_a = answer(() => bar_routes.bar_list(a, viewer, deal_id))
+  in_b = answer(() => bar_routes.bar_list(b, viewer, deal_id))
   proof_only(identical(in_a, in_b))
 }
 
@@ -81,15 +81,15 @@ pub fn outcomes_are_same(
   a: State,
   b: State,
   viewer: SignedIn<Text>,
-  clause: Str,
+  clause_id: Str,
   similar: Similar,
 ) -> ProofOnly<Bool> fails nothing {
   proved require a.looks_like(b, viewer.id)
   claim result
 
   proof same_deals_are_seen(a, b, viewer.id)
-  in_a = answer(() => outcome_routes.outcomes(a, viewer, clause, similar))
-  in_b = answer(() => outcome_routes.outcomes(b, viewer, clause, similar))
+  in_a = answer(() => outcome_routes.outcomes(a, viewer, clause_id, similar))
+  in_b = answer(() => outcome_routes.outcomes(b, viewer, clause_id, similar))
   proof_only(identical(in_a, in_b))
 }
 
@@ -97,16 +97,16 @@ pub fn precedents_are_same(
   a: State,
   b: State,
   viewer: SignedIn<Text>,
-  deal: Str,
-  clause: Str,
+  deal_id: Str,
+  clause_id: Str,
   similar: Similar,
 ) -> ProofOnly<Bool> fails nothing {
   proved require a.looks_like(b, viewer.id)
   claim result
 
   proof same_deals_are_seen(a, b, viewer.id)
-  in_a = answer(() => precedent_routes.precedents(a, viewer, deal, clause, similar))
-  in_b = answer(() => precedent_routes.precedents(b, viewer, deal, clause, similar))
+  in_a = answer(() => precedent_routes.precedents(a, viewer, deal_id, clause_id, similar))
+  in_b = answer(() => precedent_routes.precedents(b, viewer, deal_id, clause_id, similar))
   proof_only(identical(in_a, in_b))
 }
 
@@ -114,15 +114,15 @@ pub fn briefing_is_same(
   a: State,
   b: State,
   viewer: SignedIn<Text>,
-  deal: Str,
+  deal_id: Str,
   similar: Similar,
 ) -> ProofOnly<Bool> fails nothing {
   proved require a.looks_like(b, viewer.id)
   claim result
 
   proof same_deals_are_seen(a, b, viewer.id)
-  in_a = answer(() => briefing_routes.briefing(a, viewer, deal, similar))
-  in_b = answer(() => briefing_routes.briefing(b, viewer, deal, similar))
+  in_a = answer(() => briefing_routes.briefing(a, viewer, deal_id, similar))
+  in_b = answer(() => briefing_routes.briefing(b, viewer, deal_id, similar))
   proof_only(identical(in_a, in_b))
 }
 

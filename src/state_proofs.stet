@@ -53,17 +53,17 @@ pub proof fn same_deals_are_seen(a: State, b: State, member: Str) {
   same_members_sorted(a.seen_by(member), b.seen_by(member), (x, y) => x.0 < y.0)
 }
 
-pub proof fn same_bars_are_seen(a: State, b: State, member: Str, deal: Str) {
+pub proof fn same_bars_are_seen(a: State, b: State, member: Str, deal_id: Str) {
   require a.looks_like(b, member)
-  claim if a.deal_for(member, deal) is not none
-      and a.bar_rows(deal) returns on_a
-      and b.bar_rows(deal) returns on_b {
+  claim if a.deal_for(member, deal_id) is not none
+      and a.bar_rows(deal_id) returns on_a
+      and b.bar_rows(deal_id) returns on_b {
     identical(on_a, on_b)
   }
 
-  if a.deal_for(member, deal) is not none
-      and a.bar_rows(deal) returns on_a
-      and b.bar_rows(deal) returns on_b {
+  if a.deal_for(member, deal_id) is not none
+      and a.bar_rows(deal_id) returns on_a
+      and b.bar_rows(deal_id) returns on_b {
     prove every row in on_a { on_b.has(row) }
     prove every row in on_b { on_a.has(row) }
     same_members_sorted(on_a, on_b, (x, y) => x.0 < y.0)

@@ -18,8 +18,8 @@ pub data Case {
 
 // The rounds from the draft that has this number to the clause's last move, or 0 if that was
 // earlier.
-pub spec fn rounds_from(number: Int, deal: Deal, clause: Str) -> Int {
-  last = changes(deal.drafts, deal.drafts.size, clause).last() else return 0
+pub spec fn rounds_from(number: Int, deal: Deal, clause_id: Str) -> Int {
+  last = changes(deal.drafts, deal.drafts.size, clause_id).last() else return 0
   if last < number {
     0
   } else {
@@ -27,25 +27,25 @@ pub spec fn rounds_from(number: Int, deal: Deal, clause: Str) -> Int {
   }
 }
 
-pub spec fn case_for(deal: Deal, clause: Str) -> Case {
-  raised_in = changes(deal.drafts, deal.drafts.size, clause).first() else 0
+pub spec fn case_for(deal: Deal, clause_id: Str) -> Case {
+  raised_in = changes(deal.drafts, deal.drafts.size, clause_id).first() else 0
   Case {
-    outcome: deal.ending(clause),
-    our_opening: earliest(deal.drafts, :ours, clause),
-    their_opening: earliest(deal.drafts, :theirs, clause),
-    rounds_to_settle: rounds_from(raised_in, deal, clause),
+    outcome: deal.ending(clause_id),
+    our_opening: earliest(deal.drafts, :ours, clause_id),
+    their_opening: earliest(deal.drafts, :theirs, clause_id),
+    rounds_to_settle: rounds_from(raised_in, deal, clause_id),
     rounds_in_deal: round_of(deal.drafts, deal.drafts.size),
   }
 }
 
 // Returns none if the deal never raised the clause.
-pub fn case_of(deal: Deal, clause: Str) -> Case? {
-  claim (result is not none) == deal.has_raised(clause)
-  claim if result is some(found) { found == case_for(deal, clause) }
+pub fn case_of(deal: Deal, clause_id: Str) -> Case? {
+  claim (result is not none) == deal.has_raised(clause_id)
+  claim if result is some(found) { found == case_for(deal, clause_id) }
 
-  if not deal.has_raised(clause) { return none }
-  moves = moves_on(deal.drafts, clause)
-  spec numbers = changes(deal.drafts, deal.drafts.size, clause)
+  if not deal.has_raised(clause_id) { return none }
+  moves = moves_on(deal.drafts, clause_id)
+  spec numbers = changes(deal.drafts, deal.drafts.size, clause_id)
 
   prove numbers.size == moves.size
 
@@ -56,11 +56,11 @@ pub fn case_of(deal: Deal, clause: Str) -> Case? {
 
   prove if moves.size > 0 { numbers[0] <= numbers[moves.size - 1] }
   prove moves.first_where(move => move.side == Side.ours)?.position
-    == earliest(deal.drafts, :ours, clause)
+    == earliest(deal.drafts, :ours, clause_id)
   prove moves.first_where(move => move.side == Side.theirs)?.position
-    == earliest(deal.drafts, :theirs, clause)
+    == earliest(deal.drafts, :theirs, clause_id)
   Case {
-    outcome: deal.outcome(clause),
+    outcome: deal.outcome(clause_id),
     our_opening: opening(moves, :ours),
     their_opening: opening(moves, :theirs),
     rounds_to_settle: moves[moves.size - 1].round - moves[0].round + 1,
