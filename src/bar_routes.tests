@@ -177,6 +177,19 @@ test "a bar waits a few seconds for room, and is refused if there's still none" 
   })
 }
 
+// Each delay is cut by up to half at random, so they add up to between 3.15 and 6.3 seconds.
+test "a bar that finds no room gives up after three to six seconds" {
+  with_firm(root => {
+    path = "/deals/{open_deal(root, "Hosting")}/bars/{hire(root, "lee").id}"
+    set_disk_fault(:full)
+    for _ in 0..10 {
+      began = Clock.monotonic()
+      expect root.put(path, "").status() == 507
+      expect 3.15s <= Clock.monotonic() - began <= 6.3s
+    }
+  })
+}
+
 test "a bar that's repeated with its key doesn't come back once it's lifted" {
   with_firm(root => {
     lee = hire(root, "lee")
