@@ -128,28 +128,27 @@ pub fn State.add_deal(edit self, tx: Tx, details: Details, barred: [Text]) -> Te
     }
   }
 
-  id = "{uuid.v7(tx.now, Random.bytes(16))}"
-  if @is_barred(tx.user_id, id) { panic("a new id has no bars") }
-  original = @open_copies(tx.user_id, details).first()
-  @deals.insert(id, Deal(details))
-
-  // No stored reply shows this deal, and withholding theirs would tell them that it exists.
-  for member in barred { @insert_bar(tx, id, member) }
+  for member in barred { check_can_bar(tx, member) }
 
   // Otherwise nobody could resume the deal, or change its bars.
-  if not @is_seen_by_partner(tx, id) {
+  if not leaves_a_partner(tx, Set.of(barred)) {
     fail error.conflict("A partner or an admin has to be able to see the deal.", code: "no_partner")
   }
 
-  // The other refusals come first.
-  if original is some(other) { fail duplicate_of(other, had_bars: not barred.is_empty()) }
+  if @open_copies(tx.user_id, details).first() is some(original) {
+    fail duplicate_of(original, had_bars: not barred.is_empty())
+  }
 
+  id = "{uuid.v7(tx.now, Random.bytes(16))}"
+  if @is_barred(tx.user_id, id) { panic("a new id has no bars") }
+  @deals.insert(id, Deal(details))
+  for member in barred { @insert_bar(tx, id, member) }
   id
 }
 
-fn State.is_seen_by_partner(self, tx: Tx, deal_id: Str) -> Bool {
+fn leaves_a_partner(tx: Tx, barred: Set<Text>) -> Bool {
   tx.members.list().items.any(member => {
-    member.role >= Role.partner.level and not member.disabled and not @is_barred(member.id, deal_id)
+    member.role >= Role.partner.level and not member.disabled and not barred.has(member.id)
   })
 }
 
@@ -204,13 +203,15 @@ pub fn State.add_bar(edit self, edit tx: Tx, deal_id: Str, member: Str) {
 
   @check_visible(tx.user_id, deal_id)
   tx.allow_when_full()  // A full store still serves reads, so a bar can't wait for room.
+  check_can_bar(tx, member)
 
-  // A repeat of one of their earlier writes would otherwise get its stored reply.
+  // A repeat of one of their earlier writes would otherwise get its stored reply, which might show
+  // this deal. A new deal's bars mustn't do this, since it would tell them that the deal exists.
   if not @is_barred(member, deal_id) { tx.withhold_stored_responses(member) }
   @insert_bar(tx, deal_id, member)
 }
 
-fn State.insert_bar(edit self, tx: Tx, deal_id: Str, member: Str) {
+fn check_can_bar(tx: Tx, member: Str) {
   if tx.members.get(member) is none {
     fail error.bad_request("There's no such member.", code: "unknown_member")
   }
@@ -219,7 +220,9 @@ fn State.insert_bar(edit self, tx: Tx, deal_id: Str, member: Str) {
   if member == tx.user_id {
     fail error.conflict("You can't bar yourself.", code: "own_bar")
   }
+}
 
+fn State.insert_bar(edit self, tx: Tx, deal_id: Str, member: Str) {
   if @is_barred(member, deal_id) { return }
   @bars.insert((deal_id, member), Bar { set_by: tx.user_id, set_at: tx.now })
 }
