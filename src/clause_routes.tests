@@ -122,6 +122,7 @@ test "a list that's out of order, or whose wording is null or too long, is refus
     unranked =
       send_cap(root, [PositionBody { id: "2x" }, PositionBody { id: "1x", grade: "preferred" }])
     expect unranked.text_at("field") == "positions"
+    expect unranked.contains("1 to 50 positions with different ids, in order from preferred")
 
     null = `{"title":"Cap","positions":[{"id":"1x","grade":"preferred","wording":null}]}`
     expect root.put("/clauses/cap", null).status() == 400

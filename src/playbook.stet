@@ -31,8 +31,7 @@ fn has_distinct_ids(positions: [Position]) -> Bool {
 }
 
 pub type Ranking = List<Position>
-  where 1 <= it.size <= 50 and has_distinct_ids(it) and is_ranked(it),
-    "must be 1 to 50 positions with different ids, in order from preferred to unacceptable"
+  where 1 <= it.size <= 50 and has_distinct_ids(it) and is_ranked(it)
 
 pub data Clause { title: Title, positions: Ranking }
 
@@ -67,8 +66,15 @@ fn SentPosition.applied_to(self, earlier: [Position]) -> Position {
   Position { id: @id, grade: @grade, wording }
 }
 
+// Whether a list is a Ranking doesn't depend on its wording. So this can be checked as the request
+// is read, before the earlier wording has been looked up.
+fn makes_ranking(sent: [SentPosition]) -> Bool {
+  Ranking.of(sent.map(position => Position { id: position.id, grade: position.grade })) is not none
+}
+
+// Every Ranking is first sent as one of these, so only this needs a message.
 pub type SentRanking = List<SentPosition>
-  where Ranking.of(it.map(sent => sent.applied_to([]))) is not none,
+  where makes_ranking(it),
     "must be 1 to 50 positions with different ids, in order from preferred to unacceptable"
 
 pub data Revision is Json { title: Title, positions: SentRanking }
