@@ -3,18 +3,18 @@ import json { Json }
 import server/http { Request, SignedIn }
 import server/verbs { Verbs }
 import ./courses { Course }
-import ./deal_routes { Summary, summary }
 import ./deals { Deal }
-import ./draft_routes { to_error }
 import ./drafts { Standing, latest_match, standing }
 import ./evidence { ClauseEvidence, Evidence, courses_in, signed_after }
 import ./moves { stood_after }
 import ./offers { Offer, best_offers }
 import ./options { Option, are_options_of, options_among }
 import ./playbook { Clause }
+import ./refusals { to_error }
 import ./similar { Similar }
 import ./state { database, State }
 import ./totals { Tally, tally }
+import ./views { Summary }
 
 pub fn add_routes(edit router: http.Router<Text>) { router.read("GET /deals/:deal/briefing", show) }
 
@@ -95,7 +95,7 @@ pub fn briefing(state: State, viewer: SignedIn<Text>, deal_id: Str, similar: Sim
   clauses =
     evidence.clauses.map(found => { clause_briefing(found, state.raised_clause(found.clause_id)) })
 
-  Briefing { deal: summary(deal_id, own), similar, clauses, offers: best_offers(evidence.chances) }
+  Briefing { deal: Summary(deal_id, own), similar, clauses, offers: best_offers(evidence.chances) }
 }
 
 // Each clause that's been raised and isn't settled, with where it stands.

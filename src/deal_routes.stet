@@ -3,31 +3,15 @@ import format
 import json { Json }
 import server/http { Request, Response, SignedIn }
 import server/verbs { Verbs }
-import ./deals { Correction, Deal, Details, Status }
+import ./deals { Correction, Deal, Details }
 import ./state { database, State }
+import ./views { Summary }
 
 pub fn add_routes(edit router: http.Router<Text>) {
   router.read("GET /deals", list)
   router.write("POST /deals", open)
   router.read("GET /deals/:deal", show)
   router.write("PUT /deals/:deal", correct)
-}
-
-pub data Summary {
-  id: Text,
-  name: Text,
-  kind: Text,
-  counterparty: Text,
-  value: Int?,
-  status: Status,
-  drafts: Int,
-}
-
-Summary is Json { writes_null = true }
-
-pub fn summary(id: Str, deal: Deal) -> Summary {
-  Details { name, kind, counterparty, value } = deal.details
-  Summary { id, name, kind, counterparty, value, status: deal.status, drafts: deal.drafts.size }
 }
 
 pub type PageSize = Int where 1 <= it <= 200
@@ -45,7 +29,7 @@ pub fn page(state: State, viewer: SignedIn<Text>, wanted: Wanted) -> DealList {
     .filter(id => wanted.before is not some(cursor) or id < cursor)
     .reversed()
   DealList {
-    deals: ids.first_items(wanted.limit).map(id => summary(id, state.deal(viewer, id))),
+    deals: ids.first_items(wanted.limit).map(id => Summary(id, state.deal(viewer, id))),
     next: if ids.size > wanted.limit { ids[wanted.limit - 1] } else { none },
   }
 }
@@ -56,21 +40,21 @@ data NewDeal is Json { details: format.Flat<Details>, barred: List<Text> = [] }
 fn open(caller: SignedIn<Text>, request: Request, form: NewDeal) -> Response {
   database.write(request, caller, (state, tx) => {
     id = state.add_deal(tx, form.details.value, form.barred)
-    http.json_of(201, summary(id, Deal(form.details.value)))
+    http.json_of(201, Summary(id, Deal(form.details.value)))
   })
 }
 
 fn show(caller: SignedIn<Text>, deal: Str) -> Summary {
-  summary_of(database.state().value, caller, deal)
+  visible_summary(database.state().value, caller, deal)
 }
 
-pub fn summary_of(state: State, viewer: SignedIn<Text>, deal_id: Str) -> Summary {
-  summary(deal_id, state.deal(viewer, deal_id))
+pub fn visible_summary(state: State, viewer: SignedIn<Text>, deal_id: Str) -> Summary {
+  Summary(deal_id, state.deal(viewer, deal_id))
 }
 
 fn correct(caller: SignedIn<Text>, request: Request, deal: Str, form: Correction) -> Response {
   database.write(request, caller, (state, tx) => {
     corrected = state.correct_deal(tx, deal, form)
-    http.json_of(200, summary(deal, corrected))
+    http.json_of(200, Summary(deal, corrected))
   })
 }

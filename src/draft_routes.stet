@@ -1,13 +1,13 @@
 // The routes that move a negotiation along: posting its drafts, and ending it.
-import error
 import json { Json }
 import server/http { Request, Response, SignedIn }
 import server/verbs { Verbs }
-import ./deal_routes { summary }
 import ./deals { Deal, Refusal }
 import ./drafts { Draft, Positions, Side, rounds }
+import ./refusals { to_error }
 import ./roles { Partner }
 import ./state { database, State }
+import ./views { Summary }
 
 pub fn add_routes(edit router: http.Router<Text>) {
   router.read("GET /deals/:deal/drafts", list)
@@ -16,29 +16,6 @@ pub fn add_routes(edit router: http.Router<Text>) {
   router.write("POST /deals/:deal/sign", sign)
   router.write("POST /deals/:deal/abandon", abandon)
   router.write("POST /deals/:deal/resume", resume)
-}
-
-pub fn to_error(refusal: Refusal) -> error.Error {
-  match refusal {
-    :closed => error.conflict("The deal is closed.", code: "closed")
-    :not_next_draft(next) =>
-      error.conflict("The next draft is number {next}.", code: "not_next_draft")
-    :not_last_draft =>
-      error.conflict("Only the last draft can be withdrawn.", code: "not_last_draft")
-    :other_version =>
-      error.conflict("That isn't the draft's current version.", code: "other_version")
-    :too_many_drafts => error.conflict("The deal has too many drafts.", code: "too_many_drafts")
-    :no_drafts => error.conflict("The deal has no drafts.", code: "no_drafts")
-    :unknown_position(id) =>
-      about(id, error.bad_request("isn't in the playbook", code: "unknown_position"))
-    :missing_clause(id) =>
-      about(id, error.bad_request("was in the last draft, so it's needed", code: "missing_clause"))
-    :unsettled(id) => about(id, error.conflict("isn't settled", code: "unsettled"))
-  }
-}
-
-fn about(clause_id: Str, failure: error.Error) -> error.Error {
-  error.with_field(failure, "positions.{clause_id}")
 }
 
 pub data DraftView is Json {
@@ -57,23 +34,23 @@ pub data NextDraft { number: Int, version: Int }
 pub data DraftList is Json { drafts: List<DraftView>, next: NextDraft }
 
 fn list(caller: SignedIn<Text>, request: Request, deal: Str) -> DraftList {
-  database.read(request, state => draft_list(state, caller, deal))
+  database.read(request, state => visible_drafts(state, caller, deal))
 }
 
-pub fn draft_list(state: State, viewer: SignedIn<Text>, deal_id: Str) -> DraftList {
-  drafts_of(state.deal(viewer, deal_id))
+pub fn visible_drafts(state: State, viewer: SignedIn<Text>, deal_id: Str) -> DraftList {
+  DraftList(state.deal(viewer, deal_id))
 }
 
-fn drafts_of(found: Deal) -> DraftList {
+fn DraftList.new(deal: Deal) -> DraftList {
   var views = List<DraftView>()
-  for at, round in rounds(found.drafts) {
-    Draft { side, positions, posted_by, posted_at } = found.drafts[at]
-    (number, version) = (at + 1, found.version_of(at + 1))
+  for at, round in rounds(deal.drafts) {
+    Draft { side, positions, posted_by, posted_at } = deal.drafts[at]
+    (number, version) = (at + 1, deal.version_of(at + 1))
     views.push(DraftView { number, version, round, side, positions, posted_by, posted_at })
   }
 
-  next = found.drafts.size + 1
-  DraftList { drafts: views, next: NextDraft { number: next, version: found.version_of(next) } }
+  next = deal.drafts.size + 1
+  DraftList { drafts: views, next: NextDraft { number: next, version: deal.version_of(next) } }
 }
 
 data DraftForm is Json { number: Int, version: Int = 1, side: Side, positions: Positions }
@@ -94,7 +71,7 @@ fn post(caller: SignedIn<Text>, request: Request, deal: Str, form: DraftForm) ->
       }
     })
 
-    http.json_of(201, summary(deal, changed))
+    http.json_of(201, Summary(deal, changed))
   })
 }
 
@@ -133,6 +110,6 @@ inline fn apply(
       change(edit stored) catch refusal { fail to_error(refusal) }
     })
 
-    http.json_of(200, summary(deal_id, changed))
+    http.json_of(200, Summary(deal_id, changed))
   })
 }

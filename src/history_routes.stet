@@ -2,39 +2,15 @@
 import json { Json }
 import server/http { Request, SignedIn }
 import server/verbs { Verbs }
-import ./deal_routes { Summary, summary }
 import ./deals { Deal, Outcome }
-import ./drafts { Side, standing }
-import ./moves { Kind, Move, kind_of, moves_on }
+import ./drafts { standing }
+import ./moves { moves_on }
 import ./playbook { Ranks, ranks_of }
 import ./state { database, State }
 import ./swaps { Swap, swaps_in }
+import ./views { MoveView, Summary }
 
 pub fn add_routes(edit router: http.Router<Text>) { router.read("GET /deals/:deal/history", show) }
-
-pub data MoveView {
-  draft: Int,
-  round: Int,
-  side: Side,
-  kind: Kind,
-  from: Text?,
-  to: Text,
-  settles: Bool,
-}
-
-pub MoveView is Json { writes_null = true }
-
-pub fn move_view(ranks: Ranks, move: Move) -> MoveView {
-  MoveView {
-    draft: move.draft,
-    round: move.round,
-    side: move.side,
-    kind: kind_of(ranks, move.before, move.side, move.position),
-    from: move.before.of_side(move.side),
-    to: move.position,
-    settles: move.after().is_settled(),
-  }
-}
 
 table outcome_name(outcome: Outcome) -> Str {
   :agreed(_)  => "agreed"
@@ -61,7 +37,7 @@ fn clause_history(deal: Deal, clause_id: Str, ranks: Ranks) -> ClauseHistory {
     theirs: today.theirs,
     is_settled: today.is_settled(),
     outcome: outcome_name(deal.outcome(clause_id)),
-    moves: moves_on(deal.drafts, clause_id).map(move => move_view(ranks, move)),
+    moves: moves_on(deal.drafts, clause_id).map(move => MoveView(ranks, move)),
   }
 }
 
@@ -74,7 +50,7 @@ fn show(caller: SignedIn<Text>, request: Request, deal: Str) -> History {
 pub fn history(state: State, viewer: SignedIn<Text>, deal_id: Str) -> History {
   (deal, playbook) = (state.deal(viewer, deal_id), state.playbook())
   History {
-    deal: summary(deal_id, deal),
+    deal: Summary(deal_id, deal),
     clauses: deal.clause_ids().map(id => clause_history(deal, id, ranks_of(playbook, id))),
     swaps: swaps_in(deal.drafts, playbook),
   }

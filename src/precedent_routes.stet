@@ -3,16 +3,15 @@ import error
 import json { Json }
 import server/http { Request, SignedIn }
 import server/verbs { Verbs }
-import ./deal_routes { Summary, summary }
 import ./deals { Deal }
 import ./drafts { Standing, standing }
-import ./history_routes { MoveView, move_view }
 import ./moves { stood_after }
 import ./playbook { Clause, ClauseId }
 import ./precedents { arrival_in, case_since, precedent_in }
 import ./similar { Similar }
 import ./state { database, State }
 import ./totals { Case, Tally, tally }
+import ./views { MoveView, Summary }
 
 // The totals cover every precedent, but only the newest few are shown move by move.
 const max_examples = 20
@@ -145,7 +144,7 @@ fn example(id: Str, deal: Deal, clause_id: Str, clause: Clause, today: Standing)
   found = precedent_in(deal, clause_id, today) else panic("only a precedent is an example")
   ranks = clause.ranks()
   Example {
-    deal: summary(id, deal),
-    later_moves: found.later_moves.map(move => move_view(ranks, move)),
+    deal: Summary(id, deal),
+    later_moves: found.later_moves.map(move => MoveView(ranks, move)),
   }
 }

@@ -41,8 +41,8 @@ pub fn summary_is_same(a: State, b: State, viewer: SignedIn<Text>, deal_id: Str)
   proved require a.looks_like(b, viewer.id)
   claim result
 
-  in_a = answer(() => deal_routes.summary_of(a, viewer, deal_id))
-  in_b = answer(() => deal_routes.summary_of(b, viewer, deal_id))
+  in_a = answer(() => deal_routes.visible_summary(a, viewer, deal_id))
+  in_b = answer(() => deal_routes.visible_summary(b, viewer, deal_id))
   proof_only(identical(in_a, in_b))
 }
 
@@ -51,8 +51,8 @@ pub fn drafts_are_same(a: State, b: State, viewer: SignedIn<Text>, deal_id: Str)
   proved require a.looks_like(b, viewer.id)
   claim result
 
-  in_a = answer(() => draft_routes.draft_list(a, viewer, deal_id))
-  in_b = answer(() => draft_routes.draft_list(b, viewer, deal_id))
+  in_a = answer(() => draft_routes.visible_drafts(a, viewer, deal_id))
+  in_b = answer(() => draft_routes.visible_drafts(b, viewer, deal_id))
   proof_only(identical(in_a, in_b))
 }
 
