@@ -30,7 +30,8 @@ fn set_up_firm(name: Str) -> Customer {
   }
 }
 
-// This fails if a generated request breaks a rule in state.stet, causes a panic or gets a 500.
+// This fails if a generated request breaks a rule in state_rules.stet, causes a panic or gets
+// a 500.
 test "no sequence of requests breaks a rule" (seed: request_search.Seed) {
   set_time_limit(5m)
   request_search.run(with_playbook, seed, set_up_firm)
