@@ -45,8 +45,9 @@ pub fn State.playbook(self) -> Playbook {
   playbook
 }
 
-// A clause that a saved draft names. Unlike `playbook`, this has its grades and wording.
-pub fn State.raised_clause(self, id: Str) -> Clause {
+// A clause that a saved draft names. Unlike `playbook`, this has its grades and wording. It's
+// inline so that privacy.stet's proof can see that a briefing reads only the clauses through it.
+pub inline fn State.raised_clause(self, id: Str) -> Clause {
   @clauses.get(id) else panic("no clause is ever dropped")
 }
 
