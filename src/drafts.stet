@@ -8,8 +8,9 @@ pub type Positions = Map<ClauseId, PositionId>
 
 pub data Draft { side: Side, positions: Positions, posted_by: Text, posted_at: Moment }
 
-// The clause has to have been raised by then, in this draft or an earlier one of its deal.
-pub fn Draft.position_on(self, clause_id: Str) -> Str {
+// The clause has to have been raised by then, in this draft or an earlier one of its deal. The id
+// is a Text, since a Str would be copied for every lookup.
+pub fn Draft.position_on(self, clause_id: Text) -> Str {
   @positions.get(clause_id) else panic("a draft states every clause that's been raised")
 }
 

@@ -106,7 +106,8 @@ pub type Playbook = Map<Text, Ranks>
 // ## Looking up what a saved draft names
 // No clause or position is ever dropped, so only a bug could make these panic.
 
-pub fn ranks_of(playbook: Playbook, clause_id: Str) -> read Ranks {
+// It returns a place, since a `read Ranks` would be copied each time that it's passed on.
+pub fn ranks_of(playbook: Playbook, clause_id: Str) -> edit Ranks {
   playbook.get(clause_id) else panic("the playbook keeps every clause that a draft names")
 }
 

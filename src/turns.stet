@@ -45,7 +45,7 @@ pub fn Turn.side(self) -> Side { @draft.side }
 // What a turn did with a clause, if that was in dispute as the turn began.
 pub type Stance = undisputed | held | conceded
 
-pub fn Turn.stance(self, clause_id: Str, ranks: Ranks) -> Stance {
+pub fn Turn.stance(self, clause_id: Text, ranks: Ranks) -> Stance {
   earlier = @own_last.positions.get(clause_id) else return :undisputed
   if @other_last.position_on(clause_id) == earlier { return :undisputed }
 
