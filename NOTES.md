@@ -40,14 +40,12 @@ These are the ones that neither SPEC.md nor README.md gives.
 ### The playbook
 - A clause's id, a position's id and a deal's kind are 1 to 40 lower-case letters, digits or hyphens.
 - A `wording` of null gets 400.
-- Data that already has more than 500 clauses keeps them all, and they can be revised. It takes no new
-  one, and its trades may fail with 507.
+- The limit on clauses never stops a revision. Data that already has more than 500 keeps them all, but
+  takes no new one, and its trades may fail with 507.
 - Today's ranking applies to an old deal. Reordering a clause's positions changes which past moves
   count as concessions, but never what was agreed.
 
 ### Deals and drafts
-- A round is one side's turn and the other side's answer. Drafts that one side sends in a row are
-  one turn.
 - A draft may raise a new clause, but has to state every clause of the draft before it. To record a
   clause that's struck out, give it a position for that.
 - A post is refused as `closed`, then `not_next_draft`, then `other_version`, before its positions
@@ -62,7 +60,7 @@ These are the ones that neither SPEC.md nor README.md gives.
 ### Bars
 - Every member sees and may work on every deal that they aren't barred from. A bar binds partners
   and admins too, and a barred deal gets 404.
-- Nobody can bar themselves.
+- Nobody can bar themselves. Setting a bar that's already there leaves it as it was.
 - For rule 9, a partner who's been invited counts before they've joined. `unknown_member` and
   `own_bar` come before `no_partner`.
 - A demotion or a dismissal can still leave a deal with no partner, until someone who sees it is
@@ -71,7 +69,8 @@ These are the ones that neither SPEC.md nor README.md gives.
   repeat sets it again.
 
 ### Outcomes and precedents
-- A deal with no value is outside every range of values.
+- A deal with no value is outside every range of values, and a range that ends below its start has no
+  deals. A filter that's given twice gets 400.
 - A deal that never raised a clause isn't in that clause's totals.
 - Rounds needed come only from agreed deals. They run from the round that raised the clause to the
   one that settled it for the last time, and for a precedent, from the draft after today's position.

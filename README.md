@@ -1,37 +1,143 @@
 # Where Negotiations End Up
 
-An HTTP service for one law firm. For each draft of a contract, a lawyer posts where every clause
-stands on the firm's ranked list of positions. The service reconstructs the moves, and shows which
-openings hold, which concessions are traded together, and how other deals went on from today's position.
+This is an HTTP service for a law firm that negotiates the same contract clauses again and again. The
+firm keeps a playbook, which ranks the positions that it could take on each clause. For each draft of a
+contract, a lawyer posts where every clause stands. The service then shows how clauses usually end and
+which concessions get traded, and briefs a lawyer on whether to hold or give way in a deal that's open.
 
 ## Running it
+
+Build the server and start it. The two settings create the first admin.
 
     stet build
     ADMIN_NAME=root ADMIN_PASSWORD='a long password' tmp/main
 
 It listens on `HOST` and `PORT` (127.0.0.1:8080), and keeps its data in the folder `DATA` (data/).
-In another shell:
+
+## An example
+
+This needs curl and Python 3. In another shell, sign in, and define a few shorthands.
 
     URL=http://127.0.0.1:8080
     field() { python3 -c "import json, sys; print(json.load(sys.stdin)['$1'])"; }
     TOKEN=$(curl -s $URL/login --json '{"name": "root", "password": "a long password"}' | field token)
     api() { curl -s -w '\n' -H "Authorization: Bearer $TOKEN" "$URL$@"; }
+    open_deal() { api /deals --json '{"name": "'$1'", "kind": "saas", "counterparty": "Acme"}' | field id; }
+    draft() { api /deals/$1/drafts --json '{"number": '$2', "side": "'$3'",
+      "positions": {"cap": "'$4'", "law": "'$5'"}}'; }
+
+Put two clauses in the playbook, each with the firm's favorite position first.
 
     api /clauses/cap -X PUT --json '{"title": "Liability cap", "positions": [
       {"id": "1x", "grade": "preferred", "wording": "One year of fees"},
       {"id": "2x", "grade": "acceptable"}, {"id": "uncapped", "grade": "unacceptable"}]}'
-    DEAL=$(api /deals --json '{"name": "Hosting", "kind": "saas", "counterparty": "Acme"}' | field id)
-    api /deals/$DEAL/drafts --json '{"number": 1, "side": "ours", "positions": {"cap": "1x"}}'
-    api /deals/$DEAL/drafts --json '{"number": 2, "side": "theirs", "positions": {"cap": "2x"}}'
-    api /deals/$DEAL/drafts --json '{"number": 3, "side": "ours", "positions": {"cap": "2x"}}'
-    api /deals/$DEAL/sign -X POST
-    api /deals/$DEAL/history
-    api '/clauses/cap/outcomes?kind=saas'
+    api /clauses/law -X PUT --json '{"title": "Governing law", "positions": [
+      {"id": "english", "grade": "preferred"}, {"id": "new-york", "grade": "acceptable"}]}'
 
-## Routes
+Record two past deals. In the first we gave way on the cap, they gave way too, and it was signed. In
+the second nobody moved, and it was abandoned. Each request replies with a summary of the deal.
+
+    HOSTING=$(open_deal Hosting)
+    draft $HOSTING 1 ours 1x english
+    draft $HOSTING 2 theirs uncapped new-york
+    draft $HOSTING 3 ours 2x english
+    draft $HOSTING 4 theirs 2x english
+    api /deals/$HOSTING/sign -X POST
+
+    SUPPORT=$(open_deal Support)
+    draft $SUPPORT 1 ours 1x english
+    draft $SUPPORT 2 theirs uncapped new-york
+    draft $SUPPORT 3 ours 1x english
+    draft $SUPPORT 4 theirs uncapped new-york
+    api /deals/$SUPPORT/abandon -X POST
+
+A third deal has begun in the same way, and it's our turn. Ask for a briefing on it.
+
+    LEASE=$(open_deal Lease)
+    draft $LEASE 1 ours 1x english
+    draft $LEASE 2 theirs uncapped new-york
+    api /deals/$LEASE/briefing
+
+Here is the reply, with `…` for the parts that are left out.
+
+    {"deal": {…}, "similar": {},
+     "clauses": [
+       {"clause": "cap", "ours": "1x", "theirs": "uncapped",
+        "totals": {"deals": 2, "agreed": 1, "unfinished": 0, "abandoned": 1, …, "typical": ["2x"], …},
+        "options": [
+          {"position": "1x", "move": "hold", "totals": {"deals": 1, "agreed": 0, …, "abandoned": 1, …}},
+          {"position": "2x", "move": "concession", "totals": {"deals": 1, "agreed": 1, …,
+           "rounds_to_settle": {"fewest": 1, "median": 1, "most": 1}}}],
+        "no_turn": 0},
+       {"clause": "law", …}],
+     "offers": [{"give": "cap", "get": "law",
+       "gave": {"turns": 1, "won": 1}, "held": {"turns": 1, "won": 0}, "extra": 1}]}
+
+- The cap's `totals` say that two other deals once stood where this one does, with us at `1x` and them
+  at `uncapped`. Such deals are called precedents. One was agreed, at `2x`, and one was abandoned.
+- Its `options` split those by what we did next. Holding at `1x` led to the abandoned deal, and
+  conceding `2x` settled the clause in one round. A round is one side's turn and the other side's answer,
+  and drafts that a side sends in a row are one turn.
+- `offers` suggests giving way on the cap to get the governing law. They conceded the law the one time
+  that we `gave`, and not the one time that we `held`, so giving way earned one `extra` win. Two deals
+  are far too few to rely on, as [A briefing](#a-briefing) explains.
+
+Three other reports draw on the same drafts.
+
+    api /deals/$HOSTING/history
+    api '/clauses/cap/outcomes?kind=saas'
+    api /trades
+
+The history lists each side's moves on each clause, and shows that drafts 3 and 4 were a swap. The
+outcomes count all three deals, as one agreed, one unfinished and one abandoned, and show that our
+opening of `1x` never `held`. The trades show that we conceded the cap for the law in one signed deal.
+
+## What's proved, and what's only tested
+
+`stet prove` checks the proofs, and `stet test --thorough --scripts` runs the tests. The proofs cover
+calls that return, and take the store library's word for its tables. They show that:
+
+- **Agreement is never overstated.** A clause is settled exactly when both sides' latest positions match.
+  It counts as agreed exactly when it's settled and the deal is signed, and a deal is only signed with
+  every clause of its last draft settled.
+- **Drafts are kept.** No route deletes a deal, or changes its drafts except by adding one to the end of
+  an open deal or withdrawing its last. The same post or withdrawal never succeeds twice.
+- **The totals are right.** Outcomes, precedents and a briefing's options count each similar deal that
+  belongs in them once, and their agreed positions and rounds come from just the agreed deals. Trades
+  count a deal once for each pair that was found to be swapped. A deal is never its own evidence.
+- **Bars hold.** A bar that succeeds is set, and leaves the others alone. No reply of the nine GET routes
+  that read deals depends on a deal that the caller is barred from, and nor does the check for
+  duplicates. Nobody changes the details, drafts or status of such a deal, or their own bar.
+- **Nobody makes a duplicate** of a deal that they can see, by opening or correcting one.
+- **A correction or a revision keeps** the value or wording that it leaves out, once the request is read.
+- **The playbook** never loses a clause or a position, or grows past 500 clauses. It has every position
+  in a saved draft, if the data folder started empty.
+
+Two rules aren't proved, but are checked at every change. Only a partner changes the playbook or a closed
+deal's status, and only a partner who can see an existing deal changes its bars.
+
+The rest is only tested. That includes each move's kind, finding swaps, a briefing's offers, and which
+spellings of a name match. The tests compare each deal's history, all four reports and the refusal of
+duplicates with a separate, plain model. They also cover roles, sign-in and invitations, that replies to
+writes don't reveal a barred deal (NOTES.md has the exception), and races, crashes and a failing disk.
+
+The proofs about replies stop at the functions that work them out. That a route passes on its real caller
+and inputs, and the JSON that it reads and sends, are only tested. Nothing is proved about time or memory,
+and lists and reports take longer when there are more barred deals.
+
+Bars don't hold against anyone who can read the data folder. Nor do they hold against an admin who uses
+an invitation code to sign in as a lawyer or a partner, or to invent one.
+
+## Reference
+
+### Routes
 
 Bodies are JSON, and an error is `{"error", "message"}`, often with a `field`. The roles are
 `lawyer`, `partner` and `admin`, and each may do all that the ones before it may.
+
+**A write should carry an `idempotency-key` header,** with a value of its own that you send again if you
+retry it. The repeat then gets the first reply, and changes nothing, apart from two cases about bars in
+NOTES.md. Without a key, a late repeat of abandoning a deal, resuming it or lifting a bar undoes later work.
 
 | Route | Who | What it does |
 |-|-|-|
@@ -42,7 +148,7 @@ Bodies are JSON, and an error is `{"error", "message"}`, often with a `field`. T
 | `POST /login` `{name, password}` | anyone | Returns a bearer `token` |
 | `POST /logout`, `PUT /me/password` `{old_password, password}` | lawyer | Ends the session, or changes the password |
 | `GET /members`, `GET /clauses`, `GET /clauses/:clause` | lawyer | The firm's people, and its playbook |
-| `PUT /clauses/:clause` `{title, positions}` | partner | Saves a clause's ranked list, best first |
+| `PUT /clauses/:clause` `{title, positions}` | partner | Saves a clause's ranked list, best first. A revision can add, reword and reorder positions, but not drop one |
 | `POST /deals` `{name, kind, counterparty, value?, barred?}` | lawyer | Opens a deal, unless it's a duplicate. `barred` lists members' ids, and has to leave a partner or admin who isn't dismissed |
 | `GET /deals?limit&before` | lawyer | Lists deals, newest first. Pass a page's `next` as `before` |
 | `GET /deals/:deal`, `PUT /deals/:deal` | lawyer | Shows or corrects a deal's details. A correction can't make a new duplicate |
@@ -51,7 +157,7 @@ Bodies are JSON, and an error is `{"error", "message"}`, often with a `field`. T
 | `DELETE /deals/:deal/drafts/:number?version` | lawyer | Withdraws the last draft, if it has that `version`, which is 1 if it's left out |
 | `POST /deals/:deal/sign`, `POST /deals/:deal/abandon` | lawyer | Closes a deal |
 | `POST /deals/:deal/resume` | partner | Opens it again |
-| `GET /deals/:deal/bars`, `PUT` or `DELETE /deals/:deal/bars/:member` | partner | Lists, sets or lifts bars |
+| `GET /deals/:deal/bars`, `PUT` or `DELETE /deals/:deal/bars/:member` | partner | Lists, sets or lifts bars, by the member's id. Lifting one gets 204 even for a member who doesn't exist, as when a name is sent for an id, so list the bars to be sure |
 | `GET /deals/:deal/history` | lawyer | Each clause's moves, and the swaps, earliest first |
 | `GET /deals/:deal/clauses/:clause/precedents` | lawyer | How other deals went on from the same two positions, with the newest 20 move by move |
 | `GET /deals/:deal/briefing` | lawyer | For an open deal, whether holding or giving way did better on each clause, and what to offer |
@@ -61,7 +167,8 @@ Bodies are JSON, and an error is `{"error", "message"}`, often with a `field`. T
 
 Precedents, briefings, outcomes and trades take `kind`, `counterparty`, `min_value` and `max_value`,
 to cover only similar deals. They count each deal as `agreed`, `unfinished` or `abandoned`, or for a
-trade, say how many were `signed`.
+trade, say how many were `signed`. A misspelled filter is ignored, so check the reply's `similar`, which
+repeats the filters that were used.
 
 | A move is | When a side |
 |-|-|
@@ -110,9 +217,13 @@ you can open a second copy of it, and colleagues who see both will have both in 
 Resuming a deal can make a duplicate too. Those, and any that were stored by a build that didn't match
 them, can be worked on as usual.
 
+**An abandoned second copy still counts in the reports.** Withdrawing its drafts takes it out of the
+outcomes, though the trades' `deals` still counts it. If it's already abandoned, a partner has to resume
+it first.
+
 ### A briefing
 
-It's `{deal, similar, clauses, offers}`, and draws on the other similar deals, whatever their status.
+A briefing is `{deal, similar, clauses, offers}`, and draws on the other similar deals, whatever their status.
 A signed or abandoned deal gets 409 `closed`.
 
 **Hold or give way.** `clauses` has each clause that's been raised and isn't settled, with the `ours`,
@@ -132,23 +243,25 @@ firm. Say that we gave way on the cap 10 times, and they conceded the governing 
 they conceded it 7 times in 20, so in 10 turns we'd have got it about 3.5 times anyway. That's rounded
 up to 4, and `extra` is the other 4. A clause that they give up whatever we do earns nothing.
 
-**Over a few dozen deals, `extra` can be luck.** The list picks the best of many pairs, and one long
-deal can supply many chances. So look at the `turns` behind an offer before you rely on it. A pair is
-only listed if we've held at least once and its `extra` is at least 1. The 20 highest are shown.
+**`extra` can be luck over any number of deals, so compare the two rates,** which are `won` out of `turns`
+for `gave` and for `held`. The list picks the best of many pairs, and one long deal can supply many
+chances. Over 20,000 deals with no real trade, 40.9% against 39.6% gave an `extra` of 349.
+
+A pair is only listed if we've held at least once and its `extra` is at least 1. The 20 highest are shown.
 
 ### Limits
 
 The playbook has up to 500 clauses, and since none can be removed, that's final. A clause has up to
 50 positions, a draft up to 200 clauses, and a deal up to 200 drafts.
 
-A position's wording has up to 2,000 characters. `GET /clauses` isn't paged, so it only holds about
-125 MB of wording in all, counted as JSON, and past that it can fail with 507. A full playbook fits
-if its characters average two bytes or less. `GET /clauses/:clause` works either way.
+A position's wording has up to 2,000 characters. `GET /clauses` isn't paged, so on a large playbook it can
+fail with 500 or 507. It got 500 at 101 MB of wording, with several readers at once, and it can't hold more
+than about 125 MB, counted as JSON. `GET /clauses/:clause` works either way.
 
-Reports read every deal. Over 20,000 deals of 10 drafts and 30 clauses, each took 0.2 to 0.8 s, and
-the server's memory peaked at 750 MB. Trades take longest over the largest deals: 5 to 10 s for 80
-of them. A briefing with all 30 clauses in dispute took 2 s over the 20,000, or 3 s with the longest
-ids. One with 200 in dispute took 3 s over 100 of the largest deals.
+Reports read every deal. Over 20,000 deals of 10 drafts and 30 clauses, outcomes and precedents took 0.2 to
+0.8 s, and the server's memory peaked at 750 MB. Trades took 1 to 2 s over 20,000 deals that concede in
+most turns, and 5 to 10 s over 80 of the largest deals. A briefing with all 30 clauses in dispute took 2 s
+over the 20,000, or 3 s with the longest ids. One with 200 in dispute took 3 s over 100 of the largest deals.
 
 Opening a deal takes a few milliseconds with 20,000 stored, since open deals are indexed at each start.
 
@@ -161,100 +274,6 @@ server with a higher limit, as in `STET_MEMORY=2G`. Nothing that was saved is lo
 when half of the memory is used, which is the time to raise it.
 
 **A partner who's already signed in can still set a bar,** on a deal of any size. If other work is
-holding the memory that it needs, the request tries again for up to six seconds. Bars draw on a small
+holding the memory that it needs, the request tries again for up to about six seconds. Bars draw on a small
 reserve, which at 96M held about 11,000 of them, and which thousands of refused reads can use up too.
 Past that, or after a restart with less memory, a bar gets 507 as well. Raise the limit, and set it again.
-
-## What's proved, and what isn't
-
-**Proved,** for calls that return, taking the store library's word for its tables.
-
-Of one deal:
-- A clause is settled exactly when both sides' latest positions match.
-- A deal's outcome on a clause is agreement exactly when the deal is signed and the clause is settled.
-- Its moves on a clause are just the drafts that changed a side's position, each in its right round.
-- Adding a draft, withdrawing the last one, signing and abandoning each succeed exactly when they're
-  allowed, and leave the other drafts as they were.
-- A post or a withdrawal has to name the draft's version, and a withdrawn version is never used
-  again for its number. So neither succeeds twice, whatever is posted, withdrawn, closed or resumed
-  in between.
-
-Of every route that saves:
-- A change can add one draft to the end of an open deal, or take its last one away, and can't alter
-  a deal's drafts in any other way. No deal is deleted.
-- A deal is only signed when every clause of its last draft is settled.
-- No clause or position is dropped, and every position in a saved draft is in the playbook.
-- The playbook never grows past 500 clauses.
-- Nobody changes the details, drafts or status of a deal that they're barred from, or sets or lifts
-  their own bar.
-- Nobody opens or corrects a deal so that it becomes a duplicate of one that they can see.
-
-Of duplicates:
-- The check for duplicates finds every open deal of that name and counterparty that the caller can
-  see, and no other.
-- A correction with valid details is refused in just two cases: the caller can't see the deal, or it
-  would become a new duplicate of one that they can see. A refused correction changes nothing.
-
-Of corrections and revisions, once the request has been read:
-- A correction saves the details that it sends, and keeps the deal's value if it sends none.
-- The clause that a revision makes has the positions and wording that it sends. A position with no
-  wording has its earlier one, or `""` if it's new. That the route starts from the stored clause, and
-  that a missing field is told from null or `""`, are only tested.
-
-Of the reports, which cover just the similar deals that the caller isn't barred from:
-- Outcomes count each such deal once, if it raised the clause. Precedents count each one once if it
-  ever stood at today's two positions, and leave out the deal that's being asked about.
-- In both, `agreed_at`, `typical`, an opening's `held` and the rounds come from just the agreed deals,
-  and are right. In the outcomes report's `totals`, `agreed_at` adds up to `agreed`.
-- Trades count each such deal once for each pair that it swapped, and `signed` counts the signed
-  ones. The list is in order, and leaves out only what `clause` and `limit` rule out. Finding a deal's
-  swaps is only tested.
-- A briefing is given for just the open deals that the caller can see, and has each unsettled clause,
-  with the same totals as its precedents. Each precedent counts once, under the position at which we
-  ended our first turn from today's two positions, or in `no_turn`, so those add up to the clause's
-  `totals.deals`. An option's totals are right, and count only signed deals as agreed.
-- A briefing's clauses and offers take nothing from the caller's own deal but where its clauses stand.
-  Finding and counting the chances, `extra`, and which offers are listed are only tested.
-
-Of bars (src/access.stet and src/privacy.stet):
-- If barring someone succeeds, as a deal is opened or later, they're barred from it, and the other
-  bars stay. Lifting a bar removes just that one.
-- No reply or refusal of the nine GET routes that read deals depends on a deal that the caller is
-  barred from, or on whether it exists. Nor does the check for duplicates.
-
-**Where the proofs stop.**
-- The proofs about replies cover the functions that work them out. That a route passes on its real
-  caller and inputs, and the JSON that it sends, are only tested. A new GET route isn't covered until
-  it's added to src/privacy.stet.
-- Nothing is proved about time or memory. A request that's allowed can still be refused when the server
-  is full or busy. Lists and reports take longer when there are more barred deals.
-- It's proved that duplicates and filters compare names by the same rule, in src/names.stet. Which
-  spellings that rule matches is only tested.
-- That saved positions are in the playbook, and so that `agreed_at` adds up, is proved for a data
-  folder that started empty. It isn't checked on loading.
-
-**Checked at every change,** and tested: only a partner changes the playbook or a closed deal's status,
-and only a partner who can see an existing deal changes its bars.
-
-**Only tested:**
-- Moves: which concessions make a swap, how a history is put together, the moves that are shown for a
-  precedent, and an option's `move`. So is each move's kind, though it's proved which moves are
-  reopenings, and that a concession always gives ground.
-- Drafts: the `next` one that's listed, and that they survive races, crashes and a failing disk.
-- People: roles, sign-in, when an invitation code works, and that inviting a new member leaves the
-  other accounts alone.
-- Bars: that a new deal leaves a partner unbarred, and that replies to writes don't reveal a barred
-  deal, with the exception in NOTES.md. So is that a bar gets through when memory is full, on deals up
-  to the largest.
-- The playbook: that one with room takes a clause, and that a full one can be revised and its trades
-  fit in memory.
-- Duplicates: that an opening is never wrongly refused as one, and saves nothing when it is refused;
-  that the message names the oldest, and says when bars weren't set; the order of refusals; and
-  requests that race or are repeated.
-
-The tests compare each deal's history and all four reports, whole, against a plain model, with filters,
-bars, late clauses, withdrawals, resumed deals and a reordered playbook. They compare openings and
-corrections against it too.
-
-An admin issues invitation codes, so could sign in as a lawyer or partner, or invent one. Bars don't
-hold against an admin who does that, or anyone who can read the data folder.
