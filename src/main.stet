@@ -1,5 +1,5 @@
 // Where Negotiations End Up: one law firm's record of how its contract clauses were negotiated.
-// NOTES.md lists the rules that must always hold, and README.md says what checks each of them.
+// NOTES.md lists the rules that must always hold, and README.md says what's proved.
 
 import cores
 import settings
