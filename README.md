@@ -136,7 +136,7 @@ Bodies are JSON, and an error is `{"error", "message"}`, often with a `field`. T
 `lawyer`, `partner` and `admin`, and each may do all that the ones before it may.
 
 **A write should carry an `idempotency-key` header,** with a value of its own that you send again if you
-retry it. The repeat then gets the first reply, and changes nothing, apart from two cases about bars in
+retry it. For a day, a repeat gets the first reply and changes nothing, apart from two cases about bars in
 NOTES.md. Without a key, a late repeat of abandoning a deal, resuming it or lifting a bar undoes later work.
 
 | Route | Who | What it does |
